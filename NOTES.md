@@ -1,0 +1,21 @@
+# Notes
+
+## Open questions about the spec
+- **Can a fraction be a perfect power, and is 1 one?** The spec leaves it to the exponents, so both
+  can: a number is a perfect power if some k of 2 or more divides all of its exponents. That holds
+  for 4/9 and for 1. For the schoolbook meaning, ask `is_whole` too.
+- **How large may a prime or an exponent be?** The spec gives no size. A prime, and each half of an
+  exponent in lowest terms, is at most 2^63 - 1. An answer that needs more is refused.
+- **What is "5 choose 7"?** It's 0, which isn't a positive number, so it's refused.
+- **What does the work limit count?** The spec gives no unit. It counts multiplications of 64-bit
+  words, roughly, and not time, so a comparison gives the same answer on every machine.
+
+## Rules that must always hold
+1. Equal numbers have identical exponent lists, however I built them.
+2. Multiplying, dividing and taking powers or roots is exact. If an answer can't be held, I'm told,
+   and never get a wrong one.
+3. A number is called whole, or a perfect power, exactly when its exponents say so.
+4. A comparison never guesses. It's right, or it says undecided.
+5. A factorial, a multinomial, a divisor count, a common multiple, a count of trailing zeros or a
+   remainder is what I'd get by multiplying everything out.
+6. A number is expanded only when I ask, and then I get its exact value or a refusal.
