@@ -32,8 +32,8 @@ pub fn add_factors(edit factors: List<Prime>, n: Positive) {
 }
 
 // n has to be a prime, or have no factor below trial_limit.
+// allow(deep-input): each level takes off a factor above 2^8, so there are fewer than eight.
 fn add_large_factors(edit factors: List<Prime>, n: Positive) {
-  // allow(deep-input): each level takes off a factor above 2^8, so there are fewer than eight.
   decreases n
 
   if n == 1 { return }

@@ -1,0 +1,41 @@
+part of terms
+
+// In a canonical list, a prime has the exponent that's listed for it, and 0 if none is.
+pub proof fn exponent_is_listed(terms: [Term], prime: Int) {
+  require is_canonical(terms)
+  claim every term in terms {
+    if term.prime == prime { exponent_in(terms, prime) == term.exponent }
+  }
+
+  claim exponent_in(terms, prime).numerator == 0 or any term in terms { term.prime == prime }
+  claim if every term in terms { term.prime != prime } {
+    exponent_in(terms, prime) == Exponent.from_int(0)
+  }
+
+  if terms.size > 0 { exponent_is_listed(terms[..terms.size - 1], prime) }
+}
+
+// Two canonical lists that agree on every prime's exponent are the same list.
+pub proof fn has_one_list(a: [Term], b: [Term]) {
+  require is_canonical(a), is_canonical(b)
+  require every prime: Int { exponent_in(a, prime) == exponent_in(b, prime) }
+  decreases a.size
+  claim a == b
+
+  if a.last() is some(last) { exponent_is_listed(b, last.prime) }
+  if b.last() is some(last) { exponent_is_listed(a, last.prime) }
+  if a.size > 0 and b.size > 0 {
+    spec rest_of_a = a[..a.size - 1]
+    spec rest_of_b = b[..b.size - 1]
+    prove a[a.size - 1] == b[b.size - 1]
+    exponent_is_listed(rest_of_a, a[a.size - 1].prime)
+    exponent_is_listed(rest_of_b, a[a.size - 1].prime)
+    prove every prime: Int {
+      exponent_in(rest_of_a, prime) == exponent_in(rest_of_b, prime)
+    } by {
+      prove exponent_in(a, prime) == exponent_in(b, prime)
+    }
+
+    has_one_list(rest_of_a, rest_of_b)
+  }
+}
