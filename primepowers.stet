@@ -3,9 +3,11 @@
 
 pub module
 
-import ./core/exponent as exponents
+import ./core/exponent as exponents { fits }
 import ./core/primes
 import ./core/terms as lists { exponent_in, is_canonical }
+
+part arithmetic
 
 // These are Ints with a range.
 pub type Prime = primes.Prime
@@ -33,7 +35,9 @@ pub Factored is Shown {
 }
 
 // Why a call was refused.
-pub type Problem = too_small(TooSmall)
+pub type Problem =
+  | too_small(TooSmall)
+  | exponent_overflow  // An exponent's numerator or denominator would be 2^63 or more in size.
 
 // An argument, by name, that was below the least that makes sense for it.
 pub data TooSmall { argument: Text, value: Int, least: Int }
@@ -42,6 +46,7 @@ pub Problem is Shown {
   fn text(self) -> Text {
     match self {
       :too_small(it) => "{it.argument} is {it.value}, but has to be at least {it.least}"
+      :exponent_overflow => "an exponent's numerator or denominator doesn't fit in 63 bits"
     }
   }
 }
@@ -60,6 +65,13 @@ pub fn from_int(n: Int) -> Factored fails Problem {
   var factors = List<Prime>()
   primes.add_factors(edit factors, n)
   Factored { terms: lists.tally(factors) }
+}
+
+// Returns numerator/denominator. Both have to be positive.
+pub fn from_ratio(numerator: Int, denominator: Int) -> Factored fails Problem {
+  check_at_least("numerator", numerator, 1)
+  check_at_least("denominator", denominator, 1)
+  from_int(numerator).div(from_int(denominator))
 }
 
 // Returns the exponent of a prime, or 0 for anything that isn't one of this number's primes.

@@ -1,6 +1,6 @@
 // Lists of primes and their exponents.
 
-import ./exponent { Exponent }
+import ./exponent { Exponent, Positive }
 import ./primes { Prime }
 
 part proofs/terms
@@ -30,6 +30,92 @@ pub fn tally(take primes: List<Prime>) -> List<Term> {
   }
 
   terms
+}
+
+// A way to make one exponent from the two that a prime has in two lists.
+pub type Rule = sum | difference
+
+// Returns none if the answer doesn't fit.
+pub inline fn Rule.apply(self, a: Exponent, b: Exponent) -> Exponent? {
+  match self {
+    :sum => a.plus(b)
+    :difference => a.plus(b.negated())
+  }
+}
+
+// Applies a rule to every prime of two lists, or returns none if some answer doesn't fit.
+pub fn combine(a: [Term], b: [Term], rule: Rule) -> List<Term>? {
+  proved require is_canonical(a), is_canonical(b)
+  claim if result is some(terms) { is_canonical(terms) }
+  claim if result is some(terms) {
+    every prime: Int {
+      rule.apply(exponent_in(a, prime), exponent_in(b, prime)) == exponent_in(terms, prime)
+    }
+  } else {
+    any prime: Int {
+      rule.apply(exponent_in(a, prime), exponent_in(b, prime)) is none
+    }
+  }
+
+  zero = Exponent.from_int(0)
+  var terms = List<Term>(), i = 0, j = 0
+  terms.reserve(max(a.size, b.size))
+  spec var done = 0
+  while i < a.size or j < b.size {
+    invariant 0 <= i <= a.size and 0 <= j <= b.size and is_canonical(terms)
+    invariant all_below(terms, done + 1)
+    invariant is_split(a, i, done) and is_split(b, j, done)
+    invariant every prime: Int {
+      if prime <= done {
+        rule.apply(exponent_in(a, prime), exponent_in(b, prime)) == exponent_in(terms, prime)
+      }
+    }
+
+    decreases a.size + b.size - i - j
+
+    in_a = j == b.size or (i < a.size and a[i].prime <= b[j].prime)
+    in_b = i == a.size or (j < b.size and b[j].prime <= a[i].prime)
+    prime = if in_a { a[i].prime } else { b[j].prime }
+    first = if in_a { a[i].exponent } else { zero }
+    second = if in_b { b[j].exponent } else { zero }
+    prove first == exponent_in(a, prime) and second == exponent_in(b, prime)
+    exponent = try rule.apply(first, second)
+    if not exponent.is_zero() { terms.push(Term { prime, exponent }) }
+    if in_a { i += 1 }
+    if in_b { j += 1 }
+    spec done = prime
+  }
+
+  terms
+}
+
+// Multiplies every exponent by top/bottom, or returns none if some answer doesn't fit.
+pub fn scale(terms: [Term], top: Int, bottom: Positive) -> List<Term>? {
+  proved require is_canonical(terms)
+  claim if result is some(scaled) { is_canonical(scaled) }
+  claim if result is some(scaled) {
+    every prime: Int {
+      exponent_in(terms, prime).times(top, bottom) == exponent_in(scaled, prime)
+    }
+  } else {
+    any prime: Int { exponent_in(terms, prime).times(top, bottom) is none }
+  }
+
+  var scaled = List<Term>()
+  if top == 0 { return scaled }
+  scaled.reserve(terms.size)
+  for at, term in terms {
+    invariant scaled.size == at
+    invariant every i in 0..at {
+      scaled[i].prime == terms[i].prime
+        and terms[i].exponent.times(top, bottom) == scaled[i].exponent
+    }
+
+    prove term.exponent == exponent_in(terms, term.prime)
+    scaled.push(Term { prime: term.prime, exponent: try term.exponent.times(top, bottom) })
+  }
+
+  scaled
 }
 
 // The claims are written in terms of these definitions.

@@ -3,6 +3,8 @@ part of terms
 // In a canonical list, a prime has the exponent that's listed for it, and 0 if none is.
 pub proof fn exponent_is_listed(terms: [Term], prime: Int) {
   require is_canonical(terms)
+
+  about exponent_in(terms, prime)
   claim every term in terms {
     if term.prime == prime { exponent_in(terms, prime) == term.exponent }
   }
@@ -38,4 +40,9 @@ pub proof fn has_one_list(a: [Term], b: [Term]) {
 
     has_one_list(rest_of_a, rest_of_b)
   }
+}
+
+// The terms before `at` are those whose primes are at most `limit`.
+spec fn is_split(terms: [Term], at: Int, limit: Int) -> Bool {
+  every i in 0..terms.size { (i < at) == (terms[i].prime <= limit) }
 }

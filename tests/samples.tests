@@ -1,0 +1,21 @@
+// Numbers for generated tests. Their parts are small, so that they often share primes.
+
+import primepowers { Factored, from_int, one }
+
+pub type Small = Int where 1 <= it <= 60
+pub type Top = Int where -6 <= it <= 6
+pub type Bottom = Int where 1 <= it <= 4
+
+// base^(top/bottom)
+pub data Piece { base: Small, top: Top, bottom: Bottom }
+
+pub type Pieces = List<Piece> where it.size <= 6
+
+pub fn product_of(pieces: [Piece]) -> Factored {
+  var product = one()
+  for piece in pieces {
+    product = product.mul(from_int(piece.base).pow(piece.top, piece.bottom))
+  }
+
+  product
+}
