@@ -7,7 +7,7 @@ import ./core/exponent as exponents { fits }
 import ./core/primes
 import ./core/terms as lists { exponent_in, is_canonical }
 
-part arithmetic
+part arithmetic, divisibility
 
 // These are Ints with a range.
 pub type Prime = primes.Prime

@@ -33,13 +33,15 @@ pub fn tally(take primes: List<Prime>) -> List<Term> {
 }
 
 // A way to make one exponent from the two that a prime has in two lists.
-pub type Rule = sum | difference
+pub type Rule = sum | difference | lower | higher
 
 // Returns none if the answer doesn't fit.
 pub inline fn Rule.apply(self, a: Exponent, b: Exponent) -> Exponent? {
   match self {
     :sum => a.plus(b)
     :difference => a.plus(b.negated())
+    :lower => if a.is_below(b) { a } else { b }
+    :higher => if a.is_below(b) { b } else { a }
   }
 }
 

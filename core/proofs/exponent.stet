@@ -49,3 +49,8 @@ proof fn common_divisor_scales(a: Int, b: Int, factor: Int) {
     common_divisor_scales(b, a % b, factor)
   }
 }
+
+// In lowest terms, a fraction is an integer only if its denominator is 1.
+pub proof fn integer_has_denominator_one(exponent: Exponent) {
+  claim (exponent.numerator % exponent.denominator == 0) == (exponent.denominator == 1)
+}

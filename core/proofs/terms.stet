@@ -42,6 +42,14 @@ pub proof fn has_one_list(a: [Term], b: [Term]) {
   }
 }
 
+pub proof fn integers_have_denominator_one(terms: [Term]) {
+  claim every term in terms {
+    (term.exponent.numerator % term.exponent.denominator == 0) == (term.exponent.denominator == 1)
+  } by {
+    exponent.integer_has_denominator_one(term.exponent)
+  }
+}
+
 // The terms before `at` are those whose primes are at most `limit`.
 spec fn is_split(terms: [Term], at: Int, limit: Int) -> Bool {
   every i in 0..terms.size { (i < at) == (terms[i].prime <= limit) }

@@ -1,0 +1,87 @@
+// What the exponents say about a number: what kind it is, and what divides it.
+
+part of primepowers
+
+// Whether this is an integer or a fraction, and not an irrational root.
+pub fn Factored.is_rational(self) -> Bool {
+  claim result == every term in @terms { term.exponent.numerator % term.exponent.denominator == 0 }
+
+  proof lists.integers_have_denominator_one(@terms)
+  @terms.all(term => term.exponent.is_integer())
+}
+
+// Whether this is an integer.
+pub fn Factored.is_whole(self) -> Bool {
+  claim result == every term in @terms {
+    term.exponent.numerator >= 0 and term.exponent.numerator % term.exponent.denominator == 0
+  }
+
+  proof lists.integers_have_denominator_one(@terms)
+  @terms.all(term => term.exponent.is_integer() and term.exponent.numerator > 0)
+}
+
+// Whether this is an integer or a fraction raised to the power `degree`, as 4/9 is for 2.
+pub fn Factored.is_power(self, degree: Int) -> Bool fails Problem {
+  claim fails == (degree < 1)
+  claim if succeeds { result == divides_every_exponent(degree, @terms) }
+
+  check_at_least("degree", degree, 1)
+  @terms.all(term => term.exponent.is_integer() and term.exponent.numerator % degree == 0)
+}
+
+// Whether this is a square, a cube or a higher power of an integer or a fraction. 1 is.
+pub fn Factored.is_perfect_power(self) -> Bool {
+  claim result == any degree: Int { degree >= 2 and divides_every_exponent(degree, @terms) }
+
+  var shared = 0
+  for at, term in @terms {
+    invariant shared >= 0 and (shared == 0) == (at == 0)
+    invariant every degree: Int {
+      if degree >= 1 {
+        (shared % degree == 0) == divides_every_exponent(degree, @terms[..at])
+      }
+    }
+
+    if not term.exponent.is_integer() { return false }
+    shared = shared.gcd(term.exponent.numerator)
+  }
+
+  prove divides_every_exponent(if shared == 0 { 2 } else { shared }, @terms)
+  shared != 1
+}
+
+// Returns the greatest common divisor, in which each prime has the lower of its two exponents. That
+// suits fractions too, so it's 1/12 for 1/4 and 1/6.
+pub fn Factored.gcd(self, other: Factored) -> Factored {
+  claim every prime: Int {
+    spec a = exponent_in(@terms, prime)
+    spec b = exponent_in(other.terms, prime)
+    exponent_in(result.terms, prime) == if is_lower(a, b) { a } else { b }
+  }
+
+  Factored { terms: lists.combine(@terms, other.terms, :lower) else panic("it's one of the two") }
+}
+
+// Returns the least common multiple, in which each prime has the higher of its two exponents. That
+// suits fractions too, so it's 1/2 for 1/4 and 1/6.
+pub fn Factored.lcm(self, other: Factored) -> Factored {
+  claim every prime: Int {
+    spec a = exponent_in(@terms, prime)
+    spec b = exponent_in(other.terms, prime)
+    exponent_in(result.terms, prime) == if is_lower(a, b) { b } else { a }
+  }
+
+  Factored { terms: lists.combine(@terms, other.terms, :higher) else panic("it's one of the two") }
+}
+
+// The claims are written in terms of these definitions.
+
+pub spec fn divides_every_exponent(degree: Int, terms: [Term]) -> Bool {
+  degree >= 1 and every term in terms {
+    term.exponent.denominator == 1 and term.exponent.numerator % degree == 0
+  }
+}
+
+pub spec fn is_lower(a: Exponent, b: Exponent) -> Bool {
+  a.numerator * b.denominator < b.numerator * a.denominator
+}
