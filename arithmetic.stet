@@ -56,7 +56,7 @@ pub fn Factored.pow(self, numerator: Int, denominator: Int = 1) -> Factored fail
   }
 
   check_at_least("denominator", denominator, 1)
-  Factored { terms: lists.scale(@terms, numerator, denominator) else fail :exponent_overflow }
+  Factored { terms: lists.raise(@terms, numerator, denominator) else fail :exponent_overflow }
 }
 
 // Returns the positive root of this degree, such as the square root for 2. It needn't be rational.

@@ -3,11 +3,13 @@
 
 pub module
 
+import big { Nat }
+import ./core/expand
 import ./core/exponent as exponents { fits }
 import ./core/primes
-import ./core/terms as lists { exponent_in, is_canonical }
+import ./core/terms as lists { exponent_in, is_canonical, product }
 
-part arithmetic, divisibility
+part arithmetic, divisibility, expansion
 
 // These are Ints with a range.
 pub type Prime = primes.Prime
@@ -38,6 +40,10 @@ pub Factored is Shown {
 pub type Problem =
   | too_small(TooSmall)
   | exponent_overflow  // An exponent's numerator or denominator would be 2^63 or more in size.
+  | not_whole
+  | not_rational
+  | too_large_for_int
+  | too_many_bits(Size)  // This holds the max_bits that was passed.
 
 // An argument, by name, that was below the least that makes sense for it.
 pub data TooSmall { argument: Text, value: Int, least: Int }
@@ -47,6 +53,10 @@ pub Problem is Shown {
     match self {
       :too_small(it) => "{it.argument} is {it.value}, but has to be at least {it.least}"
       :exponent_overflow => "an exponent's numerator or denominator doesn't fit in 63 bits"
+      :not_whole => "the number isn't whole"
+      :not_rational => "the number is an irrational root"
+      :too_large_for_int => "the number doesn't fit in an Int, so use to_nat"
+      :too_many_bits(limit) => "the expanded number is longer than max_bits, which is {limit}"
     }
   }
 }

@@ -92,7 +92,7 @@ pub fn combine(a: [Term], b: [Term], rule: Rule) -> List<Term>? {
 }
 
 // Multiplies every exponent by top/bottom, or returns none if some answer doesn't fit.
-pub fn scale(terms: [Term], top: Int, bottom: Positive) -> List<Term>? {
+pub fn raise(terms: [Term], top: Int, bottom: Positive) -> List<Term>? {
   proved require is_canonical(terms)
   claim if result is some(scaled) { is_canonical(scaled) }
   claim if result is some(scaled) {
@@ -137,4 +137,18 @@ pub spec fn all_below(terms: [Term], limit: Int) -> Bool {
 pub spec fn exponent_in(terms: [Term], prime: Int) -> Exponent {
   last = terms.last() else return Exponent.from_int(0)
   if last.prime == prime { last.exponent } else { exponent_in(terms[..terms.size - 1], prime) }
+}
+
+pub spec fn are_integers(terms: [Term]) -> Bool {
+  every term in terms { term.exponent.denominator == 1 }
+}
+
+// Multiplies each exponent by `scale`, and multiplies out the powers whose exponents are then
+// positive. So for a rational number, a scale of 1 gives its numerator, and -1 its denominator.
+pub spec fn product(terms: [Term], scale: Int) -> Int {
+  claim result >= 1
+
+  last = terms.last() else return 1
+  product(terms[..terms.size - 1], scale)
+    * last.prime.power(last.exponent.numerator * scale / last.exponent.denominator)
 }

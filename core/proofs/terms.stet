@@ -50,6 +50,13 @@ pub proof fn integers_have_denominator_one(terms: [Term]) {
   }
 }
 
+pub proof fn product_of_parts(terms: [Term], at: Int, scale: Int) {
+  require 0 <= at <= terms.size
+  claim product(terms, scale) == product(terms[..at], scale) * product(terms[at..], scale)
+
+  if at < terms.size { product_of_parts(terms[..terms.size - 1], at, scale) }
+}
+
 // The terms before `at` are those whose primes are at most `limit`.
 spec fn is_split(terms: [Term], at: Int, limit: Int) -> Bool {
   every i in 0..terms.size { (i < at) == (terms[i].prime <= limit) }
