@@ -6,10 +6,11 @@ pub module
 import big { Nat }
 import ./core/expand
 import ./core/exponent as exponents { fits }
+import ./core/factorials
 import ./core/primes
 import ./core/terms as lists { exponent_in, is_canonical, product }
 
-part arithmetic, divisibility, expansion
+part arithmetic, counting, divisibility, expansion
 
 // These are Ints with a range.
 pub type Prime = primes.Prime
@@ -43,7 +44,8 @@ pub type Problem =
   | not_whole
   | not_rational
   | too_large_for_int
-  | too_many_bits(Size)  // This holds the max_bits that was passed.
+  | too_many_bits(Size)     // This holds the max_bits that was passed.
+  | too_many_factors(Size)  // This holds the max_factors that was passed.
 
 // An argument, by name, that was below the least that makes sense for it.
 pub data TooSmall { argument: Text, value: Int, least: Int }
@@ -57,6 +59,7 @@ pub Problem is Shown {
       :not_rational => "the number is an irrational root"
       :too_large_for_int => "the number doesn't fit in an Int, so use to_nat"
       :too_many_bits(limit) => "the expanded number is longer than max_bits, which is {limit}"
+      :too_many_factors(limit) => "the count has more factors than max_factors, which is {limit}"
     }
   }
 }
