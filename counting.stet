@@ -14,3 +14,40 @@ pub fn factorial(n: Int, max_factors: Size = default_max_factors) -> Factored fa
   if n > max_factors { fail :too_many_factors(max_factors) }
   Factored { terms: factorials.product([n]) }
 }
+
+// Returns n!/(n - k)!, the number of ways to pick k of n things in order. It has k factors, and n
+// can be any size. If k is more than n, the count is 0, so that's refused.
+pub fn permutations(n: Int, k: Int, max_factors: Size = default_max_factors) -> Factored
+    fails Problem {
+  claim succeeds == (0 <= k <= n and k <= max_factors)
+
+  check_at_least("k", k, 0)
+  check_at_least("n", n, k)
+  if k > max_factors { fail :too_many_factors(max_factors) }
+  Factored { terms: factorials.falling(n, k) }
+}
+
+// Returns the number of ways to choose k of n things. Its factors number k or n - k, whichever is
+// less, and n can be any size. If k is more than n, the count is 0, so that's refused.
+pub fn binomial(n: Int, k: Int, max_factors: Size = default_max_factors) -> Factored fails Problem {
+  check_at_least("k", k, 0)
+  check_at_least("n", n, k)
+  multinomial([k, n - k], max_factors)
+}
+
+// Returns (a + b + ...)!/(a! b! ...), the number of ways to deal things into groups of these sizes.
+// The largest group cancels, so only the sizes of the others count toward max_factors.
+pub fn multinomial(sizes: [Int], max_factors: Size = default_max_factors) -> Factored
+    fails Problem {
+  var groups = List<factorials.Count>(), total = 0
+  for size in sizes {
+    check_at_least("a group's size", size, 0)
+    total = total.checked_add(size) else fail :total_overflow
+    groups.push(size)
+  }
+
+  groups.sort()
+  largest = groups.pop() else return one()
+  permutations(total, total - largest, max_factors)
+    .div(Factored { terms: factorials.product(groups) })
+}

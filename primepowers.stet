@@ -41,6 +41,7 @@ pub Factored is Shown {
 pub type Problem =
   | too_small(TooSmall)
   | exponent_overflow  // An exponent's numerator or denominator would be 2^63 or more in size.
+  | total_overflow     // A multinomial's groups add up to 2^63 or more.
   | not_whole
   | not_rational
   | too_large_for_int
@@ -55,6 +56,7 @@ pub Problem is Shown {
     match self {
       :too_small(it) => "{it.argument} is {it.value}, but has to be at least {it.least}"
       :exponent_overflow => "an exponent's numerator or denominator doesn't fit in 63 bits"
+      :total_overflow => "the total of the groups' sizes doesn't fit in an Int"
       :not_whole => "the number isn't whole"
       :not_rational => "the number is an irrational root"
       :too_large_for_int => "the number doesn't fit in an Int, so use to_nat"

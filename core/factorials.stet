@@ -1,11 +1,21 @@
 // Finds the terms of factorials, without multiplying anything out.
 
-import ./exponent { Exponent }
+import ./exponent { Exponent, Positive }
 import ./primes { Prime }
 import ./sieve { primes_between }
-import ./terms { Term, all_below, is_canonical }
+import ./terms as lists { Term, all_below, is_canonical }
 
 pub type Count = Int where it >= 0
+
+// A run of integers is split up directly if it's shorter than this part of the range from 1 to its
+// end. Otherwise it's quicker to list every prime in that range.
+const short_run_ratio = 16
+
+// Sieving this many numbers costs about as much as splitting one large integer by other means.
+const sieved_per_integer = 2_048
+
+// The primes that split a run are listed for this many numbers at a time, to save memory.
+const sieve_stride = 1 << 24
 
 // Returns the terms of the product of these numbers' factorials. Their sum has to fit in an Int.
 pub fn product(counts: [Count]) -> List<Term> {
@@ -31,6 +41,93 @@ pub fn product(counts: [Count]) -> List<Term> {
   }
 
   terms
+}
+
+// Returns the terms of n * (n - 1) * ... * (n - k + 1). The time depends mostly on k, and not on n.
+pub fn falling(n: Count, k: Count) -> List<Term> {
+  require k <= n
+  claim is_canonical(result)
+
+  if k == 0 { return [] }
+  if k < n / short_run_ratio { return split_run(n - k + 1, k) }
+  var terms = List<Term>()
+  listed = primes_between(2, n)
+  for at, prime in listed {
+    invariant is_canonical(terms) and (at == listed.size or all_below(terms, listed[at]))
+
+    count = multiplicity(n, prime) - multiplicity(n - k, prime)
+    if count > 0 {
+      terms.push(Term { prime, exponent: Exponent.from_int(count) })
+    }
+  }
+
+  terms
+}
+
+// Returns the terms of the product of `size` consecutive integers. Small primes are sieved out of
+// the whole run, and what's left of each integer is then split by itself.
+fn split_run(first: Positive, size: Count) -> List<Term> {
+  claim is_canonical(result)
+
+  var run = List<Positive>.filled_by(size, at => first + at)
+  limit = min((first - 1 + size).isqrt(), size.saturating_mul(sieved_per_integer))
+  small = divide_out_primes(edit run, first, limit)
+  var large = List<Prime>()
+  for rest in take run {
+    if rest == 1 { continue }
+
+    // It has no factor up to the limit, so it's a prime if it's below the next number's square.
+    if rest / (limit + 1) <= limit {
+      large.push(rest)
+    } else {
+      primes.add_factors(edit large, rest)
+    }
+  }
+
+  lists.combine(small, lists.tally(large), :sum) else panic("the two lists share no prime")
+}
+
+// Takes the primes up to `limit` out of the consecutive integers from `first`, and returns them.
+fn divide_out_primes(edit run: [Positive], first: Positive, limit: Count) -> List<Term> {
+  claim is_canonical(result)
+
+  var terms = List<Term>(), low: Prime = 2
+  while low <= limit {
+    invariant is_canonical(terms) and all_below(terms, low)
+    decreases limit - low
+
+    listed = primes_between(low, min(low + sieve_stride - 1, limit))
+    for at, prime in listed {
+      invariant is_canonical(terms) and all_below(terms, low + sieve_stride)
+      invariant at == listed.size or all_below(terms, listed[at])
+
+      count = divide_out(edit run, first, prime)
+      if count > 0 {
+        terms.push(Term { prime, exponent: Exponent.from_int(count) })
+      }
+    }
+
+    low += sieve_stride
+  }
+
+  terms
+}
+
+// Divides each of a prime's multiples by it as often as it goes, and returns the number of times.
+fn divide_out(edit run: [Positive], first: Positive, prime: Prime) -> Count {
+  var count = 0, at = (-first).floor_mod(prime)
+  while at < run.size {
+    while run[at] % prime == 0 {
+      decreases run[at]
+
+      run[at] /= prime
+      count += 1
+    }
+
+    at += prime
+  }
+
+  count
 }
 
 // Legendre's formula, for the exponent of a prime in n!.
