@@ -74,6 +74,58 @@ pub fn Factored.lcm(self, other: Factored) -> Factored {
   Factored { terms: lists.combine(@terms, other.terms, :higher) else panic("it's one of the two") }
 }
 
+// Returns how many positive integers divide a whole number.
+pub fn Factored.divisor_count(self) -> Nat fails Problem {
+  claim succeeds == @is_whole()
+
+  if not @is_whole() { fail :not_whole }
+
+  // Each prime offers one more choice than its exponent. Most primes of a factorial share a few
+  // exponents, so they're counted together.
+  var primes_with = Map<Int, Size>()
+  for term in @terms { primes_with.get_or_insert(term.exponent.numerator, 0) += 1 }
+  var count = Nat.from_u64(1)
+  for exponent, how_many in primes_with {
+    count = count.mul(Nat.from_u64(u64(exponent) + 1).pow(how_many))
+  }
+
+  count
+}
+
+// Returns how many zeros a whole number ends with, when it's written in this base.
+pub fn Factored.trailing_zeros(self, base: Int = 10) -> Int fails Problem {
+  claim succeeds == (base >= 2 and @is_whole())
+
+  check_at_least("base", base, 2)
+  if not @is_whole() { fail :not_whole }
+  room =
+    from_int(base).terms.map(term => @exponent_of(term.prime).numerator / term.exponent.numerator)
+  room.min() else panic("a base of 2 or more has a prime")
+}
+
+// Returns what's left when a whole number is divided by `modulus`, which needn't be prime.
+pub fn Factored.remainder(self, modulus: Int) -> Int fails Problem {
+  claim succeeds == (modulus >= 1 and @is_whole())
+  claim if succeeds { result == product(@terms, 1) % modulus }
+
+  check_at_least("modulus", modulus, 1)
+  if not @is_whole() { fail :not_whole }
+  m = u64(modulus)
+  var left = 1 % m
+  for at, term in @terms {
+    invariant left == product(@terms[..at], 1) % m
+
+    proof powers.remainder_of_product(
+      product(@terms[..at], 1),
+      term.prime.power(term.exponent.numerator),
+      m,
+    )
+    left = mul_mod(left, pow_mod(u64(term.prime), u64(term.exponent.numerator), m), m)
+  }
+
+  Int(left)
+}
+
 // The claims are written in terms of these definitions.
 
 pub spec fn divides_every_exponent(degree: Int, terms: [Term]) -> Bool {

@@ -7,7 +7,9 @@ import big { Nat }
 import ./core/expand
 import ./core/exponent as exponents { fits }
 import ./core/factorials
+import ./core/modular { mul_mod, pow_mod }
 import ./core/primes
+import ./core/proofs/powers
 import ./core/terms as lists { exponent_in, is_canonical, product }
 
 part arithmetic, counting, divisibility, expansion

@@ -1,4 +1,5 @@
-import primepowers { from_int, from_ratio, one }
+import big { Nat }
+import primepowers { factorial, from_int, from_ratio, one }
 import ./samples { Bottom, Pieces, product_of }
 
 test "integers, fractions and roots are told apart" {
@@ -40,4 +41,55 @@ test "fractions and roots have them too" (a: Pieces, b: Pieces) {
   expect from_ratio(1, 4).lcm(from_ratio(1, 6)) == from_ratio(1, 2)
   (x, y) = (product_of(a), product_of(b))
   expect x.gcd(y).mul(x.lcm(y)) == x.mul(y)
+}
+
+test "divisors are counted as they are one by one" {
+  for n in 1..=400 {
+    var count: u64 = 0
+    for divisor in 1..=n {
+      if n % divisor == 0 { count += 1 }
+    }
+
+    expect from_int(n).divisor_count() == Nat.from_u64(count)
+  }
+}
+
+test "a count of divisors can outgrow an Int" {
+  expect "{factorial(100).divisor_count()}" == "39001250856960000"
+  expect from_int(6).pow(Int.max_value()).divisor_count() == Nat.from_u64(1).shl(126)
+}
+
+test "trailing zeros are those of the written number" {
+  for n in 0..=40 {
+    for base in 2..=36 {
+      digits = factorial(n).to_nat().to_radix(base)
+      last = digits.bytes.find_last_where(digit => digit != '0') else panic("it isn't 0")
+      expect factorial(n).trailing_zeros(base) == digits.size - 1 - last
+    }
+  }
+
+  expect factorial(1_000_000).trailing_zeros() == 249_998
+}
+
+test "a remainder is that of the expanded number" (n: u8, modulus: Int) {
+  if modulus < 1 { return }
+  number = factorial(n).mul(from_int(Int.max_value() - 24).pow(3))
+  expected = number.to_nat().div_rem(Nat.from_u64(u64(modulus)))?.remainder
+  expect expected == Nat.from_u64(u64(number.remainder(modulus)))
+}
+
+test "remainders follow the theorems of Wilson and Fermat" {
+  expect factorial(100_002).remainder(100_003) == 100_002
+  prime = Int.max_value() - 24
+  expect from_int(30).pow(prime - 1).remainder(prime) == 1
+  expect one().remainder(1) == 0
+}
+
+test "these need a whole number, and an argument that makes sense" {
+  number = each(from_ratio(5, 2), from_int(10).root(2))
+  expect number.divisor_count() fails :not_whole
+  expect number.trailing_zeros() fails :not_whole
+  expect number.remainder(7) fails :not_whole
+  expect one().trailing_zeros(1) fails :too_small(_)
+  expect one().remainder(0) fails :too_small(_)
 }
