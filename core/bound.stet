@@ -1,0 +1,109 @@
+// Floating-point numbers that are always rounded the same way, so that a chain of products ends in
+// a sure bound on the exact answer.
+
+import big { Nat }
+import ./proofs/powers
+
+part proofs/bound
+
+pub type Direction = down | up
+
+// Each product keeps this many of its leading bits.
+pub data Rounding { direction: Direction, bits: Size }
+
+// The number mantissa * 2^shift. Even the shift can outgrow an Int.
+pub data Bound { mantissa: Nat, shift: Nat }
+
+pub fn Bound.exactly(n: u64) -> Bound {
+  claim result.value() == n
+
+  Bound { mantissa: Nat.from_u64(n), shift: Nat.from_u64(0) }
+}
+
+pub fn Bound.times(self, other: Bound, rounding: Rounding) -> Bound {
+  claim rounding.direction.holds(result.value(), @value() * other.value())
+
+  mantissa = @mantissa.mul(other.mantissa)
+  shift = @shift.add(other.shift)
+  proof power_of_sum(2, @shift.value(), other.shift.value())
+  prove mantissa.value() * Int(2).power(shift.value()) == @value() * other.value()
+  excess = mantissa.bit_length() - rounding.bits
+  if excess <= 0 { return Bound { mantissa, shift } }
+
+  proof powers.same_as_big(2, excess)
+  proof cutting_brackets(mantissa.value(), shift.value(), excess)
+  kept = mantissa.shr(excess)
+  Bound {
+    mantissa: if rounding.direction == :up { kept.add(Nat.from_u64(1)) } else { kept },
+    shift: shift.add(Nat.from_u64(u64(excess))),
+  }
+}
+
+pub fn Bound.pow(self, exponent: Nat, rounding: Rounding) -> Bound {
+  claim rounding.direction.holds(result.value(), @value().power(exponent.value()))
+
+  var power = Bound.exactly(1)
+  for bit in reverse 0..exponent.bit_length() {
+    invariant rounding.direction.holds(
+      power.value(),
+      @value().power(exponent.value() / big.power(2, bit)),
+    )
+
+    spec before = @value().power(exponent.value() / big.power(2, bit + 1))
+    proof big.square_and_multiply(@value(), exponent.value(), bit)
+    proof powers.same_as_big(@value(), exponent.value() / big.power(2, bit))
+    proof powers.same_as_big(@value(), exponent.value() / big.power(2, bit + 1))
+    proof products_hold(rounding.direction, power.value(), before, power.value(), before)
+    power = power.times(power, rounding)
+    proof products_hold(rounding.direction, power.value(), before * before, @value(), @value())
+    if exponent.has_bit(bit) { power = power.times(self, rounding) }
+  }
+
+  power
+}
+
+pub fn Bound.is_below(self, other: Bound) -> Bool {
+  claim result == (@value() < other.value())
+
+  if @shift.compare(other.shift) >= 0 {
+    compare_aligned(self, other) < 0
+  } else {
+    compare_aligned(other, self) > 0
+  }
+}
+
+// Returns -1, 0 or 1, as `Nat.compare` does.
+fn compare_aligned(coarse: Bound, fine: Bound) -> Int {
+  proved require coarse.shift.value() >= fine.shift.value()
+  claim (result < 0) == (coarse.value() < fine.value())
+  claim (result > 0) == (coarse.value() > fine.value())
+
+  gap = coarse.shift.checked_sub(fine.shift) else panic("the caller ordered the shifts")
+  proof power_of_sum(2, gap.value(), fine.shift.value())
+  spec raised = coarse.mantissa.value() * Int(2).power(gap.value())
+  prove (raised < fine.mantissa.value()) == (coarse.value() < fine.value())
+  prove (raised > fine.mantissa.value()) == (coarse.value() > fine.value())
+
+  // A gap longer than the other mantissa settles it, and may be far too long to shift by.
+  enough = fine.mantissa.bit_length()
+  places = if gap.to_u64() is some(short) and short < enough { Int(short) } else { enough }
+  proof powers.same_as_big(2, places)
+  proof power_grows_with_exponent(2, places, gap.value())
+  coarse.mantissa.shl(places).compare(fine.mantissa)
+}
+
+// The claims are written in terms of these definitions.
+
+pub spec fn Bound.value(self) -> Int {
+  claim result >= 0
+
+  @mantissa.value() * Int(2).power(@shift.value())
+}
+
+// Whether an estimate is on the side of the exact value that this direction promises.
+pub spec fn Direction.holds(self, estimate: Int, exact: Int) -> Bool {
+  match self {
+    :down => 0 <= estimate <= exact
+    :up => 0 <= exact <= estimate
+  }
+}

@@ -1,0 +1,19 @@
+part of bound
+
+pub proof fn products_hold(direction: Direction, a: Int, exact_a: Int, b: Int, exact_b: Int) {
+  require direction.holds(a, exact_a), direction.holds(b, exact_b)
+  claim direction.holds(a * b, exact_a * exact_b)
+}
+
+// Cutting off a mantissa's low bits rounds down, and then adding 1 rounds up.
+proof fn cutting_brackets(mantissa: Int, shift: Int, excess: Int) {
+  require mantissa >= 0, shift >= 0, excess >= 0
+
+  spec kept = mantissa / Int(2).power(excess)
+
+  claim kept * Int(2).power(shift + excess) <= mantissa * Int(2).power(shift)
+  claim mantissa * Int(2).power(shift) <= (kept + 1) * Int(2).power(shift + excess)
+
+  power_of_sum(2, shift, excess)
+  prove kept * Int(2).power(excess) <= mantissa <= (kept + 1) * Int(2).power(excess)
+}
