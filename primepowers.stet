@@ -8,11 +8,12 @@ import ./core/expand
 import ./core/exponent as exponents { fits }
 import ./core/factorials
 import ./core/modular { mul_mod, pow_mod }
+import ./core/order
 import ./core/primes
 import ./core/proofs/powers
 import ./core/terms as lists { exponent_in, is_canonical, product }
 
-part arithmetic, counting, divisibility, expansion
+part arithmetic, comparison, counting, divisibility, expansion
 
 // These are Ints with a range.
 pub type Prime = primes.Prime

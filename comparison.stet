@@ -1,0 +1,19 @@
+// Orders two numbers without expanding them.
+
+part of primepowers
+
+// One of `less`, `equal`, `greater` and `undecided`.
+pub type Comparison = order.Comparison
+
+// The default limit on a comparison's work, which is about a second.
+pub const default_max_work = 1_000_000_000
+
+// Says whether this number is less than, equal to or greater than the other, or else that they
+// differ, but by too little to tell which is larger within max_work.
+//
+// It always makes one rough pass over the terms, which orders all but very close numbers. It then
+// makes finer ones for as long as they fit in max_work, which roughly counts multiplications of
+// 64-bit words.
+pub fn Factored.compare(self, other: Factored, max_work: Size = default_max_work) -> Comparison {
+  order.compare(@terms, other.terms, max_work)
+}

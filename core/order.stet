@@ -1,0 +1,156 @@
+// Finds which of two numbers is larger, without expanding either.
+//
+// The terms that they share are canceled, and those with negative exponents change sides. Each side
+// is then enclosed between two bounds, with twice the precision each time, until one side's upper
+// bound is below the other's lower bound. No other evidence counts, so it never guesses.
+
+import big { Nat }
+import ./bound { Bound, Direction, Rounding }
+import ./exponent { Exponent }
+import ./terms { Term }
+
+pub type Comparison = less | equal | greater | undecided
+
+// The precision of the first round, which doesn't count toward the work limit. It has bits to
+// spare, since an exponent of up to 2^63 magnifies the rounding error of its base.
+const first_bits = 128
+const first_places = 64
+
+// Allocating a product costs about as much as this many multiplications of words.
+const product_overhead = 100
+
+// Two products with positive exponents. In each, the primes needn't be in order.
+data Sides { left: List<Term>, right: List<Term> }
+
+// Products keep `bits` bits, and exponents keep `places` binary places. Rounding the exponents
+// keeps the work small even if their least common denominator is enormous.
+data Precision { bits: Size, places: Size }
+
+pub fn compare(a: [Term], b: [Term], max_work: Size) -> Comparison {
+  if a == b { return :equal }
+  sides = cancel(a, b)
+  places = if has_roots(sides.left) or has_roots(sides.right) { first_places } else { 0 }
+  var precision = Precision { bits: first_bits, places }, work_left = max_work
+  loop {
+    decreases work_left
+
+    if is_surely_less(sides.left, sides.right, precision) { return :less }
+    if is_surely_less(sides.right, sides.left, precision) { return :greater }
+    precision = Precision { bits: 2 * precision.bits, places: 2 * precision.places }
+    work = work_for(sides, precision)
+    if work > work_left { return :undecided }
+    work_left -= work
+  }
+}
+
+// Returns two sides that have the same ratio as a and b.
+fn cancel(a: [Term], b: [Term]) -> Sides {
+  var left = List<Term>(), right = List<Term>(), i = 0, j = 0
+  while i < a.size or j < b.size {
+    decreases a.size + b.size - i - j
+
+    if i < a.size and j < b.size and a[i] == b[j] {
+      i += 1
+      j += 1
+    } else if j == b.size or (i < a.size and a[i].prime <= b[j].prime) {
+      place(a[i], edit left, edit right)
+      i += 1
+    } else {
+      place(b[j], edit right, edit left)
+      j += 1
+    }
+  }
+
+  Sides { left, right }
+}
+
+fn place(term: Term, edit own_side: List<Term>, edit other_side: List<Term>) {
+  if term.exponent.numerator >= 0 {
+    own_side.push(term)
+  } else {
+    other_side.push(Term { ..term, exponent: term.exponent.negated() })
+  }
+}
+
+fn is_surely_less(a: [Term], b: [Term], precision: Precision) -> Bool {
+  high = enclose(a, precision.places, Rounding { direction: :up, bits: precision.bits })
+  low = enclose(b, precision.places, Rounding { direction: :down, bits: precision.bits })
+  high.is_below(low)
+}
+
+fn has_roots(side: [Term]) -> Bool { side.any(term => not term.exponent.is_integer()) }
+
+// Bounds a side raised to the power 2^places. A factorial has long runs of primes with the same
+// exponent, so each run is multiplied first, and raised to its power just once.
+fn enclose(side: [Term], places: Size, rounding: Rounding) -> Bound {
+  var total = Bound.exactly(1), start = 0
+  while start < side.size {
+    decreases side.size - start
+
+    end = end_of_run(side, start)
+    exponent = round_exponent(side[start].exponent, places, rounding.direction)
+    power = multiply_primes(side[start..end], rounding).pow(exponent, rounding)
+    total = total.times(power, rounding)
+    start = end
+  }
+
+  total
+}
+
+fn end_of_run(side: [Term], start: Size) -> Size {
+  require start < side.size
+  claim start < result <= side.size
+
+  var end = start + 1
+  while end < side.size and side[end].exponent == side[start].exponent { end += 1 }
+  end
+}
+
+// Bounds the product of the primes alone. As many as fit are first multiplied in one word.
+fn multiply_primes(run: [Term], rounding: Rounding) -> Bound {
+  var total = Bound.exactly(1), word: u64 = 1
+  for term in run {
+    if word.checked_mul(u64(term.prime)) is some(fuller) {
+      word = fuller
+    } else {
+      total = total.times(Bound.exactly(word), rounding)
+      word = u64(term.prime)
+    }
+  }
+
+  total.times(Bound.exactly(word), rounding)
+}
+
+// Returns exponent * 2^places, rounded to an integer.
+fn round_exponent(exponent: Exponent, places: Size, direction: Direction) -> Nat {
+  require exponent.numerator >= 0
+
+  top = Nat.from_u64(u64(exponent.numerator)).shl(places)
+  division = top.div_rem(Nat.from_u64(u64(exponent.denominator))) else panic("it's at least 1")
+  if direction == :down or division.remainder.is_zero() { return division.quotient }
+  division.quotient.add(Nat.from_u64(1))
+}
+
+// Estimates how many words a round multiplies. An estimate that saturates is over any limit.
+fn work_for(sides: Sides, precision: Precision) -> Int {
+  words = precision.bits / 64
+  per_product = words.saturating_mul(words).saturating_add(product_overhead)
+  products = products_for(sides.left, precision.places)
+    .saturating_add(products_for(sides.right, precision.places))
+  for_powers = products.saturating_mul(per_product)
+  for_primes = (sides.left.size + sides.right.size).saturating_mul(words + product_overhead)
+
+  // Each side is bounded from above and from below.
+  for_powers.saturating_add(for_primes).saturating_mul(2)
+}
+
+// Each bit of a run's exponent takes up to two full products.
+fn products_for(side: [Term], places: Size) -> Int {
+  var products = 0
+  for at, term in side {
+    if at > 0 and side[at - 1].exponent == term.exponent { continue }
+    products = products.saturating_add(2 * (term.exponent.numerator.bit_width() + places))
+  }
+
+  products
+}
