@@ -15,5 +15,9 @@ pub const default_max_work = 1_000_000_000
 // makes finer ones for as long as they fit in max_work, which roughly counts multiplications of
 // 64-bit words.
 pub fn Factored.compare(self, other: Factored, max_work: Size = default_max_work) -> Comparison {
+  claim (result == :equal) == (self == other)
+  claim if result == :less { order.is_less(@terms, other.terms) }
+  claim if result == :greater { order.is_less(other.terms, @terms) }
+
   order.compare(@terms, other.terms, max_work)
 }

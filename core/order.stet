@@ -7,7 +7,10 @@
 import big { Nat }
 import ./bound { Bound, Direction, Rounding }
 import ./exponent { Exponent }
-import ./terms { Term }
+import ./proofs/powers
+import ./terms { Term, product }
+
+part proofs/order
 
 pub type Comparison = less | equal | greater | undecided
 
@@ -27,13 +30,26 @@ data Sides { left: List<Term>, right: List<Term> }
 data Precision { bits: Size, places: Size }
 
 pub fn compare(a: [Term], b: [Term], max_work: Size) -> Comparison {
+  claim (result == :equal) == (a == b)
+  claim if result == :less { is_less(a, b) }
+  claim if result == :greater { is_less(b, a) }
+
   if a == b { return :equal }
   sides = cancel(a, b)
+  spec scale = common_scale(a, b)
+  proof ratios_give_order(
+    product(a, scale) * product(b, -scale),
+    product(b, scale) * product(a, -scale),
+    product(sides.left, scale),
+    product(sides.right, scale),
+  )
   places = if has_roots(sides.left) or has_roots(sides.right) { first_places } else { 0 }
   var precision = Precision { bits: first_bits, places }, work_left = max_work
   loop {
     decreases work_left
 
+    proof rounded_order_is_true(sides.left, sides.right, Int(2).power(precision.places), scale)
+    proof rounded_order_is_true(sides.right, sides.left, Int(2).power(precision.places), scale)
     if is_surely_less(sides.left, sides.right, precision) { return :less }
     if is_surely_less(sides.right, sides.left, precision) { return :greater }
     precision = Precision { bits: 2 * precision.bits, places: 2 * precision.places }
@@ -45,17 +61,29 @@ pub fn compare(a: [Term], b: [Term], max_work: Size) -> Comparison {
 
 // Returns two sides that have the same ratio as a and b.
 fn cancel(a: [Term], b: [Term]) -> Sides {
+  spec scale = common_scale(a, b)
+
+  claim is_side(result.left, scale) and is_side(result.right, scale)
+  claim have_same_ratio(a, b, result.left, result.right, scale)
+
+  proof common_scale_clears(a, b)
   var left = List<Term>(), right = List<Term>(), i = 0, j = 0
   while i < a.size or j < b.size {
+    invariant 0 <= i <= a.size and 0 <= j <= b.size
+    invariant is_side(left, scale) and is_side(right, scale)
+    invariant have_same_ratio(a[..i], b[..j], left, right, scale)
     decreases a.size + b.size - i - j
 
     if i < a.size and j < b.size and a[i] == b[j] {
+      proof dropping_keeps_ratio(a[..i], b[..j], left, right, a[i], scale)
       i += 1
       j += 1
     } else if j == b.size or (i < a.size and a[i].prime <= b[j].prime) {
+      proof placing_keeps_ratio(a[..i], b[..j], left, right, a[i], scale)
       place(a[i], edit left, edit right)
       i += 1
     } else {
+      proof placing_keeps_ratio(b[..j], a[..i], right, left, b[j], scale)
       place(b[j], edit right, edit left)
       j += 1
     }
@@ -73,6 +101,13 @@ fn place(term: Term, edit own_side: List<Term>, edit other_side: List<Term>) {
 }
 
 fn is_surely_less(a: [Term], b: [Term], precision: Precision) -> Bool {
+  proved require has_no_negatives(a), has_no_negatives(b)
+  spec unit = Int(2).power(precision.places)
+
+  claim if result {
+    rounded_product(a, unit, :up) < rounded_product(b, unit, :down)
+  }
+
   high = enclose(a, precision.places, Rounding { direction: :up, bits: precision.bits })
   low = enclose(b, precision.places, Rounding { direction: :down, bits: precision.bits })
   high.is_below(low)
@@ -83,13 +118,32 @@ fn has_roots(side: [Term]) -> Bool { side.any(term => not term.exponent.is_integ
 // Bounds a side raised to the power 2^places. A factorial has long runs of primes with the same
 // exponent, so each run is multiplied first, and raised to its power just once.
 fn enclose(side: [Term], places: Size, rounding: Rounding) -> Bound {
+  proved require has_no_negatives(side)
+  spec unit = Int(2).power(places)
+  spec direction = rounding.direction
+
+  claim direction.holds(result.value(), rounded_product(side, unit, direction))
+
   var total = Bound.exactly(1), start = 0
   while start < side.size {
+    invariant 0 <= start <= side.size
+    invariant direction.holds(total.value(), rounded_product(side[..start], unit, direction))
     decreases side.size - start
 
     end = end_of_run(side, start)
     exponent = round_exponent(side[start].exponent, places, rounding.direction)
-    power = multiply_primes(side[start..end], rounding).pow(exponent, rounding)
+    base = multiply_primes(side[start..end], rounding)
+    power = base.pow(exponent, rounding)
+    spec exact = prime_product(side[start..end])
+    proof bound.powers_hold(direction, base.value(), exact, exponent.value())
+    proof bound.products_hold(
+      direction,
+      total.value(),
+      rounded_product(side[..start], unit, direction),
+      power.value(),
+      exact.power(exponent.value()),
+    )
+    proof run_is_one_power(side, start, end, unit, direction)
     total = total.times(power, rounding)
     start = end
   }
@@ -100,6 +154,7 @@ fn enclose(side: [Term], places: Size, rounding: Rounding) -> Bound {
 fn end_of_run(side: [Term], start: Size) -> Size {
   require start < side.size
   claim start < result <= side.size
+  claim every at in start..result { side[at].exponent == side[start].exponent }
 
   var end = start + 1
   while end < side.size and side[end].exponent == side[start].exponent { end += 1 }
@@ -108,8 +163,12 @@ fn end_of_run(side: [Term], start: Size) -> Size {
 
 // Bounds the product of the primes alone. As many as fit are first multiplied in one word.
 fn multiply_primes(run: [Term], rounding: Rounding) -> Bound {
+  claim rounding.direction.holds(result.value(), prime_product(run))
+
   var total = Bound.exactly(1), word: u64 = 1
-  for term in run {
+  for at, term in run {
+    invariant rounding.direction.holds(total.value() * word, prime_product(run[..at]))
+
     if word.checked_mul(u64(term.prime)) is some(fuller) {
       word = fuller
     } else {
@@ -123,8 +182,10 @@ fn multiply_primes(run: [Term], rounding: Rounding) -> Bound {
 
 // Returns exponent * 2^places, rounded to an integer.
 fn round_exponent(exponent: Exponent, places: Size, direction: Direction) -> Nat {
-  require exponent.numerator >= 0
+  proved require exponent.numerator >= 0
+  claim result.value() == rounded(exponent, Int(2).power(places), direction)
 
+  proof powers.same_as_big(2, places)
   top = Nat.from_u64(u64(exponent.numerator)).shl(places)
   division = top.div_rem(Nat.from_u64(u64(exponent.denominator))) else panic("it's at least 1")
   if direction == :down or division.remainder.is_zero() { return division.quotient }
@@ -153,4 +214,26 @@ fn products_for(side: [Term], places: Size) -> Int {
   }
 
   products
+}
+
+// The claims are written in terms of these definitions.
+
+// Whether a is less than b. Raising both to a power that clears their exponents' denominators keeps
+// their order and makes them fractions, which are then cross-multiplied.
+pub spec fn is_less(a: [Term], b: [Term]) -> Bool {
+  scale = common_scale(a, b)
+  product(a, scale) * product(b, -scale) < product(b, scale) * product(a, -scale)
+}
+
+pub spec fn common_scale(a: [Term], b: [Term]) -> Int {
+  claim result >= 1
+
+  product_of_denominators(a) * product_of_denominators(b)
+}
+
+spec fn product_of_denominators(terms: [Term]) -> Int {
+  claim result >= 1
+
+  last = terms.last() else return 1
+  product_of_denominators(terms[..terms.size - 1]) * last.exponent.denominator
 }

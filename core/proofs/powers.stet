@@ -32,3 +32,12 @@ pub proof fn remainder_of_doubled_power(base: Int, n: Int, m: Int) {
   remainder_of_product(base.power(n), base.power(n), m)
   remainder_of_product(base.power(2 * n), base, m)
 }
+
+pub proof fn grows_strictly(low: Int, high: Int, n: Int) {
+  require 0 <= low < high, n >= 1
+  claim low.power(n) < high.power(n)
+
+  power_grows_with_base(low, high, n - 1)
+}
+
+pub proof fn of_one(n: Int) { claim Int(1).power(n) == 1 }

@@ -1,0 +1,210 @@
+// Why a comparison is right. `scale` is a multiple of every denominator, so it makes the exponents
+// integers exactly. `unit` is the power of two that the code uses in its place, with rounding.
+
+part of order
+
+spec fn has_no_negatives(terms: [Term]) -> Bool {
+  every term in terms { term.exponent.numerator >= 0 }
+}
+
+spec fn clears(scale: Int, terms: [Term]) -> Bool {
+  every term in terms { scale % term.exponent.denominator == 0 }
+}
+
+spec fn is_side(terms: [Term], scale: Int) -> Bool {
+  has_no_negatives(terms) and clears(scale, terms)
+}
+
+// Whether a/b is left/right, once each is raised to the power `scale`.
+spec fn have_same_ratio(a: [Term], b: [Term], left: [Term], right: [Term], scale: Int) -> Bool {
+  product(a, scale) * product(b, -scale) * product(right, scale)
+    == product(b, scale) * product(a, -scale) * product(left, scale)
+}
+
+spec fn rounded(exponent: Exponent, unit: Int, direction: Direction) -> Int {
+  top = exponent.numerator * unit
+  top / exponent.denominator
+    + if direction == :up and top % exponent.denominator != 0 { 1 } else { 0 }
+}
+
+spec fn rounded_product(terms: [Term], unit: Int, direction: Direction) -> Int {
+  claim result >= 1
+
+  last = terms.last() else return 1
+  rounded_product(terms[..terms.size - 1], unit, direction)
+    * last.prime.power(rounded(last.exponent, unit, direction))
+}
+
+spec fn prime_product(terms: [Term]) -> Int {
+  claim result >= 1
+
+  last = terms.last() else return 1
+  prime_product(terms[..terms.size - 1]) * last.prime
+}
+
+proof fn common_scale_clears(a: [Term], b: [Term]) {
+  claim clears(common_scale(a, b), a) and clears(common_scale(a, b), b)
+
+  multiple_clears(a, product_of_denominators(b))
+  multiple_clears(b, product_of_denominators(a))
+}
+
+proof fn multiple_clears(terms: [Term], factor: Int) {
+  require factor >= 1
+  claim clears(product_of_denominators(terms) * factor, terms)
+
+  if terms.last() is some(last) {
+    spec rest = terms[..terms.size - 1]
+    multiple_clears(rest, last.exponent.denominator * factor)
+    division_is_unique(
+      product_of_denominators(terms) * factor,
+      last.exponent.denominator,
+      product_of_denominators(rest) * factor,
+      0,
+    )
+  }
+}
+
+proof fn dropping_keeps_ratio(
+  a: [Term],
+  b: [Term],
+  left: [Term],
+  right: [Term],
+  term: Term,
+  scale: Int,
+) {
+  require have_same_ratio(a, b, left, right, scale)
+  claim have_same_ratio(a + [term], b + [term], left, right, scale)
+
+  product_with(a, term, scale)
+  product_with(b, term, scale)
+}
+
+proof fn placing_keeps_ratio(
+  a: [Term],
+  b: [Term],
+  left: [Term],
+  right: [Term],
+  term: Term,
+  scale: Int,
+) {
+  require scale >= 1, have_same_ratio(a, b, left, right, scale)
+
+  spec flipped = Term { ..term, exponent: term.exponent.negated() }
+
+  claim if term.exponent.numerator >= 0 {
+    have_same_ratio(a + [term], b, left + [term], right, scale)
+  } else {
+    have_same_ratio(a + [term], b, left, right + [flipped], scale)
+  }
+
+  product_with(a, term, scale)
+  product_with(left, term, scale)
+  product_with(right, flipped, scale)
+  prove term_power(flipped, scale) == term_power(term, -scale)
+  prove term_power(term, if term.exponent.numerator >= 0 { -scale } else { scale }) == 1
+}
+
+spec fn term_power(term: Term, scale: Int) -> Int {
+  term.prime.power(term.exponent.numerator * scale / term.exponent.denominator)
+}
+
+proof fn product_with(terms: [Term], term: Term, scale: Int) {
+  claim product(terms + [term], scale) == product(terms, scale) * term_power(term, scale)
+  claim product(terms + [term], -scale) == product(terms, -scale) * term_power(term, -scale)
+}
+
+proof fn ratios_give_order(a: Int, b: Int, left: Int, right: Int) {
+  require a >= 1, b >= 1, left >= 1, right >= 1, a * right == b * left
+  claim (a < b) == (left < right) and (b < a) == (right < left)
+}
+
+proof fn run_is_one_power(side: [Term], start: Int, end: Int, unit: Int, direction: Direction) {
+  require 0 <= start <= end <= side.size, start < side.size
+  require every at in start..end { side[at].exponent == side[start].exponent }
+  decreases end
+
+  spec n = rounded(side[start].exponent, unit, direction)
+
+  claim rounded_product(side[..end], unit, direction)
+    == rounded_product(side[..start], unit, direction) * prime_product(side[start..end]).power(n)
+
+  if start < end {
+    run_is_one_power(side, start, end - 1, unit, direction)
+    power_of_product(prime_product(side[start..end - 1]), side[end - 1].prime, n)
+  } else {
+    powers.of_one(n)
+  }
+}
+
+// If one side rounded up is below the other rounded down, then it's truly the smaller.
+proof fn rounded_order_is_true(a: [Term], b: [Term], unit: Int, scale: Int) {
+  require unit >= 1, scale >= 1, is_side(a, scale), is_side(b, scale)
+
+  spec high = rounded_product(a, unit, :up)
+  spec low = rounded_product(b, unit, :down)
+
+  claim if high < low { product(a, scale) < product(b, scale) }
+
+  rounding_bounds_side(a, unit, scale, :up)
+  rounding_bounds_side(b, unit, scale, :down)
+  if high < low { powers.grows_strictly(high, low, scale) }
+  if product(b, scale) <= product(a, scale) {
+    power_grows_with_base(product(b, scale), product(a, scale), unit)
+  }
+}
+
+// Both of these are the side to the power unit * scale, but only the second is exact.
+proof fn rounding_bounds_side(side: [Term], unit: Int, scale: Int, direction: Direction) {
+  require unit >= 1, scale >= 1, is_side(side, scale)
+  claim direction.holds(
+    rounded_product(side, unit, direction).power(scale),
+    product(side, scale).power(unit),
+  )
+
+  if side.last() is some(last) {
+    spec rest = side[..side.size - 1]
+    spec estimate = last.prime.power(rounded(last.exponent, unit, direction))
+    spec exact = last.prime.power(last.exponent.numerator * scale / last.exponent.denominator)
+    rounding_bounds_side(rest, unit, scale, direction)
+    rounding_bounds_term(last, unit, scale, direction)
+    power_of_product(rounded_product(rest, unit, direction), estimate, scale)
+    power_of_product(product(rest, scale), exact, unit)
+    bound.products_hold(
+      direction,
+      rounded_product(rest, unit, direction).power(scale),
+      product(rest, scale).power(unit),
+      estimate.power(scale),
+      exact.power(unit),
+    )
+  } else {
+    powers.of_one(unit)
+    powers.of_one(scale)
+  }
+}
+
+proof fn rounding_bounds_term(term: Term, unit: Int, scale: Int, direction: Direction) {
+  require unit >= 1,
+    scale >= 1,
+    term.exponent.numerator >= 0,
+    scale % term.exponent.denominator == 0
+
+  spec estimate = rounded(term.exponent, unit, direction)
+  spec exact = term.exponent.numerator * scale / term.exponent.denominator
+
+  claim direction.holds(
+    term.prime.power(estimate).power(scale),
+    term.prime.power(exact).power(unit),
+  )
+
+  spec top = term.exponent.numerator
+  spec bottom = term.exponent.denominator
+  division_is_unique(top * scale, bottom, top * (scale / bottom), 0)
+  prove direction.holds(estimate * bottom, top * unit)
+  bound.products_hold(direction, estimate * bottom, top * unit, scale / bottom, scale / bottom)
+  prove direction.holds(estimate * scale, exact * unit)
+  power_of_power(term.prime, estimate, scale)
+  power_of_power(term.prime, exact, unit)
+  power_grows_with_exponent(term.prime, estimate * scale, exact * unit)
+  power_grows_with_exponent(term.prime, exact * unit, estimate * scale)
+}
