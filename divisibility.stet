@@ -82,7 +82,7 @@ pub fn Factored.divisor_count(self) -> Nat fails Problem {
 
   // Each prime offers one more choice than its exponent. Most primes of a factorial share a few
   // exponents, so they're counted together.
-  var primes_with = Map<Int, Size>()
+  var primes_with = Map<Positive, Size>()
   for term in @terms { primes_with.get_or_insert(term.exponent.numerator, 0) += 1 }
   var count = Nat.from_u64(1)
   for exponent, how_many in primes_with {

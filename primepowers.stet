@@ -3,6 +3,9 @@
 
 pub module
 
+// No argument may cause an overflow or a bad index.
+must only panic explicitly
+
 import big { Nat }
 import ./core/expand
 import ./core/exponent as exponents { fits }

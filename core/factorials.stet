@@ -34,7 +34,7 @@ pub fn product(counts: [Count]) -> List<Term> {
       invariant total >= 1
 
       if count < prime { break }
-      total += multiplicity(count, prime)
+      total = total.checked_add(multiplicity(count, prime)) else panic("the counts' sum fits")
     }
 
     terms.push(Term { prime, exponent: Exponent.from_int(total) })
@@ -67,6 +67,7 @@ pub fn falling(n: Count, k: Count) -> List<Term> {
 // Returns the terms of the product of `size` consecutive integers. Small primes are sieved out of
 // the whole run, and what's left of each integer is then split by itself.
 fn split_run(first: Positive, size: Count) -> List<Term> {
+  proved require first - 1 + size <= Int.max_value()
   claim is_canonical(result)
 
   var run = List<Positive>.filled_by(size, at => first + at)
@@ -88,7 +89,7 @@ fn split_run(first: Positive, size: Count) -> List<Term> {
 }
 
 // Takes the primes up to `limit` out of the consecutive integers from `first`, and returns them.
-fn divide_out_primes(edit run: [Positive], first: Positive, limit: Count) -> List<Term> {
+fn divide_out_primes(edit run: [Positive], first: Positive, limit: Size) -> List<Term> {
   claim is_canonical(result)
 
   var terms = List<Term>(), low: Prime = 2
@@ -115,6 +116,8 @@ fn divide_out_primes(edit run: [Positive], first: Positive, limit: Count) -> Lis
 
 // Divides each of a prime's multiples by it as often as it goes, and returns the number of times.
 fn divide_out(edit run: [Positive], first: Positive, prime: Prime) -> Count {
+  proved require prime <= 1 << 56
+
   var count = 0, at = (-first).floor_mod(prime)
   while at < run.size {
     while run[at] % prime == 0 {

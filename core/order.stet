@@ -46,6 +46,7 @@ pub fn compare(a: [Term], b: [Term], max_work: Size) -> Comparison {
   places = if has_roots(sides.left) or has_roots(sides.right) { first_places } else { 0 }
   var precision = Precision { bits: first_bits, places }, work_left = max_work
   loop {
+    invariant precision.places <= precision.bits <= 1 << 40
     decreases work_left
 
     proof rounded_order_is_true(sides.left, sides.right, Int(2).power(precision.places), scale)
@@ -194,6 +195,8 @@ fn round_exponent(exponent: Exponent, places: Size, direction: Direction) -> Nat
 
 // Estimates how many words a round multiplies. An estimate that saturates is over any limit.
 fn work_for(sides: Sides, precision: Precision) -> Int {
+  claim result >= 1 and (precision.bits <= 1 << 40 or result > 1 << 56)
+
   words = precision.bits / 64
   per_product = words.saturating_mul(words).saturating_add(product_overhead)
   products = products_for(sides.left, precision.places)
@@ -205,12 +208,14 @@ fn work_for(sides: Sides, precision: Precision) -> Int {
   for_powers.saturating_add(for_primes).saturating_mul(2)
 }
 
-// Each bit of a run's exponent takes up to two full products.
+// Each bit of a run's exponent takes up to two full products, and finishing a side takes one more.
 fn products_for(side: [Term], places: Size) -> Int {
-  var products = 0
+  claim result >= 1
+
+  var products = 1
   for at, term in side {
     if at > 0 and side[at - 1].exponent == term.exponent { continue }
-    products = products.saturating_add(2 * (term.exponent.numerator.bit_width() + places))
+    products = products.saturating_add(2 * (term.exponent.numerator.abs().bit_width() + places))
   }
 
   products

@@ -91,7 +91,7 @@ fn proper_divisor(n: Positive) -> Prime {
 // Brent's version of Pollard's rho, which follows x -> x^2 + offset until it repeats modulo a
 // divisor of n, and returns that divisor. The walk has failed if that's n itself.
 fn rho_walk(n: u64, offset: u64) -> u64 {
-  require offset < n <= Int.max_value()
+  require 1 <= offset < n <= Int.max_value()
 
   var walker: u64 = 0
   for round in 0..63 {

@@ -44,6 +44,8 @@ pub fn primes_between(low: Prime, high: Int) -> List<Prime> {
 
 // Clears the flags of an odd prime's multiples, from its square on.
 fn cross_out(edit flags: [u8], start: Int, prime: Prime) {
+  proved require start >= 0, prime * prime <= Int.max_value()
+
   square_at = prime * prime / 2 - start
   var at = if square_at >= 0 { square_at } else { square_at.floor_mod(prime) }
   while at < flags.size {
