@@ -1,0 +1,16 @@
+import system { FakeLog, FakeStdout }
+
+test "the demo prints its answers" {
+  var stdout = FakeStdout.new()
+  code = with Console = edit stdout, Log = FakeLog.new() { main() }
+  expect code == 0
+  expect stdout.out.utf8_lossy().lines() == [
+    "Each player gets an ace with chance 2197/20825",
+    "1000000!/999998! is 999999000000",
+    "1000000! ends in 249998 zeros",
+    "1000000! leaves 641102369 when divided by 1000000007",
+    "The square root of 10! is 2^4 * 3^2 * 5 * 7^(1/2)",
+    "Times the square root of 7, it's 5040",
+    "2000000 choose 1000000 is less than 2^1999990",
+  ]
+}
