@@ -19,3 +19,15 @@
 5. A factorial, a multinomial, a divisor count, a common multiple, a count of trailing zeros or a
    remainder is what I'd get by multiplying everything out.
 6. A number is expanded only when I ask, and then I get its exact value or a refusal.
+
+## Other rules
+- `permutations(n, k)` is refused if k is more than n, as `binomial` is.
+- A multinomial of no groups is 1. Its groups' sizes have to add up to less than 2^63.
+- Any number to the power 0 is 1, and a root is always the positive one.
+- `gcd` and `lcm` take fractions and roots too, and give each prime the lower or the higher of its
+  two exponents.
+- Divisor counts, trailing zeros and remainders are refused for a number that isn't whole. A
+  fraction gets no modular inverse.
+- `exponent_of` is 0 for a number that isn't prime.
+- `max_bits` applies to a fraction's numerator and denominator separately.
+- An undecided comparison means that the numbers differ, since equal ones are always called equal.

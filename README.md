@@ -1,3 +1,84 @@
 # primepowers
 Positive numbers stored as exponents of primes, so that huge factorials, binomials, ratios and roots
 multiply and cancel exactly without being expanded.
+
+Add the package with `stet add PATH/TO/THIS/FOLDER local/primepowers`, and then:
+
+```stet
+import local/primepowers { binomial, factorial, from_int }
+
+fn main() {
+  // The chance that a poker hand has all four aces.
+  chance = binomial(48, 1).div(binomial(52, 5))
+  Console.print("{chance}")  // 5^-1 * 7^-2 * 13^-1 * 17^-1
+  Console.print("{chance.to_fraction()}")  // 1/54145
+
+  huge = factorial(1_000_000)
+  Console.print("{huge.div(factorial(999_998)).to_int()}")  // 999999000000
+  Console.print("{huge.trailing_zeros()}")  // 249998
+  Console.print("{from_int(24).root(2)}")  // 2^(3/2) * 3^(1/2)
+
+  match huge.compare(from_int(10).pow(5_565_708)) {
+    :greater | :equal => Console.print("at least 5,565,709 digits")  // It prints this.
+    :less => Console.print("fewer digits")
+    :undecided => Console.print("too close to call")
+  }
+}
+```
+
+demo/main.stet has more. Build it with `stet build demo/main.stet -o tmp/demo`.
+
+## Calls
+A number is a `Factored`. It can be printed, compared with `==` and used as a key. A call that has
+no answer, such as `from_int(0)` or the remainder of a fraction, fails with a `Problem`.
+
+| To | Call |
+|-|-|
+| Make a number | `one()`, `from_int(n)`, `from_ratio(numerator, denominator)` |
+| Count | `factorial(n)`, `permutations(n, k)`, `binomial(n, k)`, `multinomial(sizes)` |
+| Calculate | `a.mul(b)`, `a.div(b)`, `a.reciprocal()`, `a.pow(n)`, `a.pow(n, d)` for the power n/d, `a.root(degree)` |
+| Find a common divisor or multiple | `a.gcd(b)`, `a.lcm(b)` |
+| Classify | `a.is_whole()`, `a.is_rational()`, `a.is_perfect_power()`, `a.is_power(degree)` |
+| Ask about a whole number | `a.divisor_count()`, `a.trailing_zeros()`, `a.trailing_zeros(base)`, `a.remainder(modulus)` |
+| Compare | `a.compare(b)`, which is `:less`, `:equal`, `:greater` or `:undecided` |
+| Read the exponents | `a.terms`, each with a `prime` and an `exponent`, or `a.exponent_of(prime)` |
+| Expand | `a.to_int()`, `a.to_nat()` for a `big.Nat`, `a.to_fraction()` for two of them |
+
+A perfect power may be that of a fraction, as 4/9 is, and 1 is one too.
+
+## Limits
+A prime, and an exponent's numerator and denominator, are each below 2^63 in size. The other limits
+are options that you can raise, as in `factorial(n, max_factors: 1_000_000_000)`.
+
+| Option | Default | What it limits | At the default |
+|-|-|-|-|
+| `max_factors` | 10^8 | The integers in a count, once the largest factorial has canceled. So `binomial(n, 3)` has 3, whatever n is | 100,000,000! takes 0.3 s and 140 MB to hold. The worst case, 10^8 chosen from 2^63 - 1, takes 23 s and 4.5 GB |
+| `max_bits` | 2^26 | The length of an expanded integer | 3,300,000! expands in 1.3 s |
+| `max_work` | 10^9 | The word multiplications, roughly, that a comparison may spend after its first pass | That pass takes 0.5 s for 100,000,000!, and orders all but very close numbers |
+
+## What's proved
+- **One form.** Every list has rising bases, no exponent of 0, and exponents in lowest terms. Two
+  numbers that give each base an exponent of the same value have identical lists. That the bases are
+  prime, which equal numbers also need, is only tested.
+- **Exact arithmetic.** A product, quotient, power, root, reciprocal, `gcd` or `lcm` gives every
+  prime exactly the exponent that it should have. `mul`, `div` and `pow` fail only if some exponent
+  doesn't fit in lowest terms, or a power's denominator isn't positive.
+- **Kinds of number.** A number is called whole, rational, a given power or a perfect power exactly
+  when its exponents say so.
+- **No guesses.** If a comparison says less or greater, that's true, and it says equal exactly when
+  the lists are identical. That it does decide, given enough work, is only tested, and so is its
+  keeping to the work limit.
+- **Expansions and remainders** are exactly those of the product of the listed powers. An expansion
+  is refused only if the number is the wrong kind or too long.
+- **No arithmetic overflows, and no index is out of range,** apart from two counters that would have
+  to reach 2^63. A few assumptions, such as that a composite number can be split, are checked as the
+  code runs, and would panic.
+
+The proofs rely on the claims of Stet's `big` package.
+
+## What's only tested
+- Splitting an integer into primes, against trial division and on known pseudoprimes. The primality
+  test is Miller-Rabin, with witnesses that are known to leave no error below 2^64.
+- Factorials, permutations, binomials and multinomials, against multiplying out and Pascal's
+  triangle, and at large sizes against known identities.
+- Divisor counts, trailing zeros and printing.
