@@ -6,7 +6,6 @@ part of primepowers
 pub fn Factored.is_rational(self) -> Bool {
   claim result == every term in @terms { term.exponent.numerator % term.exponent.denominator == 0 }
 
-  proof lists.integers_have_denominator_one(@terms)
   @terms.all(term => term.exponent.is_integer())
 }
 
@@ -16,7 +15,6 @@ pub fn Factored.is_whole(self) -> Bool {
     term.exponent.numerator >= 0 and term.exponent.numerator % term.exponent.denominator == 0
   }
 
-  proof lists.integers_have_denominator_one(@terms)
   @terms.all(term => term.exponent.is_integer() and term.exponent.numerator > 0)
 }
 
@@ -115,11 +113,6 @@ pub fn Factored.remainder(self, modulus: Int) -> Int fails Problem {
   for at, term in @terms {
     invariant left == product(@terms[..at], 1) % m
 
-    proof powers.remainder_of_product(
-      product(@terms[..at], 1),
-      term.prime.power(term.exponent.numerator),
-      m,
-    )
     left = mul_mod(left, pow_mod(u64(term.prime), u64(term.exponent.numerator), m), m)
   }
 

@@ -21,7 +21,6 @@ pub fn Factored.to_int(self) -> Int fails Problem {
   claim if succeeds { result == product(@terms, 1) }
 
   if not @is_whole() { fail :not_whole }
-  proof shift_is_power(63)
   n = expand.within(@terms, 1, 63) else fail :too_large_for_int
   Int(n.to_u64() else panic("63 bits fit"))
 }

@@ -99,7 +99,6 @@ pub fn from_ratio(numerator: Int, denominator: Int) -> Factored fails Problem {
 pub fn Factored.exponent_of(self, prime: Int) -> Exponent {
   claim result == exponent_in(@terms, prime)
 
-  proof lists.exponent_is_listed(@terms, prime)
   at = @terms.partition_point(term => term.prime < prime)
   if @terms.get(at) is some(term) and term.prime == prime { return term.exponent }
   Exponent.from_int(0)

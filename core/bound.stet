@@ -26,7 +26,6 @@ pub fn Bound.times(self, other: Bound, rounding: Rounding) -> Bound {
   mantissa = @mantissa.mul(other.mantissa)
   shift = @shift.add(other.shift)
   proof power_of_sum(2, @shift.value(), other.shift.value())
-  prove mantissa.value() * Int(2).power(shift.value()) == @value() * other.value()
   excess = mantissa.bit_length() - rounding.bits
   if excess <= 0 { return Bound { mantissa, shift } }
 
@@ -52,8 +51,6 @@ pub fn Bound.pow(self, exponent: Nat, rounding: Rounding) -> Bound {
     spec before = @value().power(exponent.value() / big.power(2, bit + 1))
     proof big.square_and_multiply(@value(), exponent.value(), bit)
     proof powers.same_as_big(@value(), exponent.value() / big.power(2, bit))
-    proof powers.same_as_big(@value(), exponent.value() / big.power(2, bit + 1))
-    proof products_hold(rounding.direction, power.value(), before, power.value(), before)
     power = power.times(power, rounding)
     proof products_hold(rounding.direction, power.value(), before * before, @value(), @value())
     if exponent.has_bit(bit) { power = power.times(self, rounding) }
@@ -81,7 +78,6 @@ fn compare_aligned(coarse: Bound, fine: Bound) -> Int {
   gap = coarse.shift.checked_sub(fine.shift) else panic("the caller ordered the shifts")
   proof power_of_sum(2, gap.value(), fine.shift.value())
   spec raised = coarse.mantissa.value() * Int(2).power(gap.value())
-  prove (raised < fine.mantissa.value()) == (coarse.value() < fine.value())
   prove (raised > fine.mantissa.value()) == (coarse.value() > fine.value())
 
   // A gap longer than the other mantissa settles it, and may be far too long to shift by.

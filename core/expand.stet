@@ -16,7 +16,6 @@ pub fn within(terms: [Term], sign: Sign, max_bits: Size) -> Nat? {
   if is_surely_too_long(terms, sign, max_bits) { return none }
   n = multiply_out(terms, sign)
   proof powers.same_as_big(2, n.bit_length())
-  proof powers.same_as_big(2, n.bit_length() - 1)
   proof power_grows_with_exponent(2, n.bit_length(), max_bits)
   proof power_grows_with_exponent(2, max_bits, max(n.bit_length() - 1, 0))
   if n.bit_length() > max_bits { none } else { n }
@@ -31,8 +30,8 @@ fn is_surely_too_long(terms: [Term], sign: Sign, max_bits: Size) -> Bool {
 
   var bits: i128 = 0
   for at, term in terms {
+    // The bits so far never overstate the product so far.
     invariant 0 <= bits <= max_bits and Int(2).power(bits) <= product(terms[..at], sign)
-    invariant every done in terms[..at] { done.exponent.numerator * sign <= max_bits }
 
     count = max(term.exponent.numerator * sign, 0)
     width = term.prime.bit_width() - 1

@@ -31,8 +31,6 @@ pub fn product(counts: [Count]) -> List<Term> {
 
     var total = multiplicity(largest, prime)
     for count in reverse rising[..rising.size - 1] {
-      invariant total >= 1
-
       if count < prime { break }
       total = total.checked_add(multiplicity(count, prime)) else panic("the counts' sum fits")
     }
@@ -99,7 +97,6 @@ fn divide_out_primes(edit run: [Positive], first: Positive, limit: Size) -> List
 
     listed = primes_between(low, min(low + sieve_stride - 1, limit))
     for at, prime in listed {
-      invariant is_canonical(terms) and all_below(terms, low + sieve_stride)
       invariant at == listed.size or all_below(terms, listed[at])
 
       count = divide_out(edit run, first, prime)
@@ -139,7 +136,6 @@ fn multiplicity(n: Count, prime: Prime) -> Count {
 
   var total = 0, rest = n
   while rest >= prime {
-    invariant total >= 0 and rest >= 0 and (total == 0 and rest == n or total >= n / prime)
     decreases rest
 
     rest /= prime

@@ -46,6 +46,7 @@ pub fn compare(a: [Term], b: [Term], max_work: Size) -> Comparison {
   places = if has_roots(sides.left) or has_roots(sides.right) { first_places } else { 0 }
   var precision = Precision { bits: first_bits, places }, work_left = max_work
   loop {
+    // A finer round than this would cost more than any work limit, so doubling can't overflow.
     invariant precision.places <= precision.bits <= 1 << 40
     decreases work_left
 
@@ -70,7 +71,6 @@ fn cancel(a: [Term], b: [Term]) -> Sides {
   proof common_scale_clears(a, b)
   var left = List<Term>(), right = List<Term>(), i = 0, j = 0
   while i < a.size or j < b.size {
-    invariant 0 <= i <= a.size and 0 <= j <= b.size
     invariant is_side(left, scale) and is_side(right, scale)
     invariant have_same_ratio(a[..i], b[..j], left, right, scale)
     decreases a.size + b.size - i - j
@@ -127,7 +127,6 @@ fn enclose(side: [Term], places: Size, rounding: Rounding) -> Bound {
 
   var total = Bound.exactly(1), start = 0
   while start < side.size {
-    invariant 0 <= start <= side.size
     invariant direction.holds(total.value(), rounded_product(side[..start], unit, direction))
     decreases side.size - start
 

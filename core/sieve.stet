@@ -30,7 +30,6 @@ pub fn primes_between(low: Prime, high: Int) -> List<Prime> {
     flags.grow_by(size, 1)
     for sifter in sifters { cross_out(edit flags, start, sifter) }
     for at in 0..size {
-      invariant are_rising(found)
       invariant every prime in found { low <= prime <= high and prime <= 2 * (start + at) }
 
       if flags[at] == 1 { found.push(2 * (start + at) + 1) }

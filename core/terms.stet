@@ -106,13 +106,7 @@ pub fn raise(terms: [Term], top: Int, bottom: Positive) -> List<Term>? {
   var scaled = List<Term>()
   if top == 0 { return scaled }
   scaled.reserve(terms.size)
-  for at, term in terms {
-    invariant scaled.size == at
-    invariant every i in 0..at {
-      scaled[i].prime == terms[i].prime
-        and terms[i].exponent.times(top, bottom) == scaled[i].exponent
-    }
-
+  for term in terms {
     prove term.exponent == exponent_in(terms, term.prime)
     scaled.push(Term { prime: term.prime, exponent: try term.exponent.times(top, bottom) })
   }

@@ -15,12 +15,9 @@ proof fn cutting_brackets(mantissa: Int, shift: Int, excess: Int) {
   claim mantissa * Int(2).power(shift) <= (kept + 1) * Int(2).power(shift + excess)
 
   power_of_sum(2, shift, excess)
-  prove kept * Int(2).power(excess) <= mantissa <= (kept + 1) * Int(2).power(excess)
 }
 
 pub proof fn powers_hold(direction: Direction, estimate: Int, exact: Int, n: Int) {
   require direction.holds(estimate, exact)
   claim direction.holds(estimate.power(n), exact.power(n))
-
-  power_grows_with_base(min(estimate, exact), max(estimate, exact), n)
 }

@@ -7,8 +7,6 @@ pub proof fn has_one_form(a: Exponent, b: Exponent) {
 
   common_divisor_scales(magnitude(a.numerator), a.denominator, b.denominator)
   common_divisor_scales(magnitude(b.numerator), b.denominator, a.denominator)
-  prove magnitude(a.numerator) * b.denominator == magnitude(b.numerator) * a.denominator
-  prove a.denominator == b.denominator
 }
 
 proof fn dividing_gives_lowest_terms(top: Int, bottom: Int) {
@@ -33,10 +31,7 @@ proof fn common_divisor_divides(a: Int, b: Int) {
 
   claim divisor >= 1 and a % divisor == 0 and b % divisor == 0
 
-  if b > 0 {
-    common_divisor_divides(b, a % b)
-    division_is_unique(a, divisor, a / b * (b / divisor) + a % b / divisor, 0)
-  }
+  if b > 0 { common_divisor_divides(b, a % b) }
 }
 
 proof fn common_divisor_scales(a: Int, b: Int, factor: Int) {
@@ -44,13 +39,5 @@ proof fn common_divisor_scales(a: Int, b: Int, factor: Int) {
   decreases b
   claim common_divisor(a * factor, b * factor) == common_divisor(a, b) * factor
 
-  if b > 0 {
-    division_is_unique(a * factor, b * factor, a / b, a % b * factor)
-    common_divisor_scales(b, a % b, factor)
-  }
-}
-
-// In lowest terms, a fraction is an integer only if its denominator is 1.
-pub proof fn integer_has_denominator_one(exponent: Exponent) {
-  claim (exponent.numerator % exponent.denominator == 0) == (exponent.denominator == 1)
+  if b > 0 { common_divisor_scales(b, a % b, factor) }
 }

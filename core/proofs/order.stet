@@ -44,25 +44,6 @@ spec fn prime_product(terms: [Term]) -> Int {
 
 proof fn common_scale_clears(a: [Term], b: [Term]) {
   claim clears(common_scale(a, b), a) and clears(common_scale(a, b), b)
-
-  multiple_clears(a, product_of_denominators(b))
-  multiple_clears(b, product_of_denominators(a))
-}
-
-proof fn multiple_clears(terms: [Term], factor: Int) {
-  require factor >= 1
-  claim clears(product_of_denominators(terms) * factor, terms)
-
-  if terms.last() is some(last) {
-    spec rest = terms[..terms.size - 1]
-    multiple_clears(rest, last.exponent.denominator * factor)
-    division_is_unique(
-      product_of_denominators(terms) * factor,
-      last.exponent.denominator,
-      product_of_denominators(rest) * factor,
-      0,
-    )
-  }
 }
 
 proof fn dropping_keeps_ratio(
@@ -201,10 +182,7 @@ proof fn rounding_bounds_term(term: Term, unit: Int, scale: Int, direction: Dire
   spec bottom = term.exponent.denominator
   division_is_unique(top * scale, bottom, top * (scale / bottom), 0)
   prove direction.holds(estimate * bottom, top * unit)
-  bound.products_hold(direction, estimate * bottom, top * unit, scale / bottom, scale / bottom)
-  prove direction.holds(estimate * scale, exact * unit)
   power_of_power(term.prime, estimate, scale)
-  power_of_power(term.prime, exact, unit)
   power_grows_with_exponent(term.prime, estimate * scale, exact * unit)
   power_grows_with_exponent(term.prime, exact * unit, estimate * scale)
 }

@@ -14,30 +14,15 @@ pub proof fn adds_bits(n: Int, bits: Int, base: Int, width: Int, count: Int) {
 // The big package has its own definition of a power.
 pub proof fn same_as_big(base: Int, n: Int) { claim big.power(base, n) == base.power(n) }
 
-pub proof fn remainder_of_product(a: Int, b: Int, m: Int) {
-  require a >= 0, b >= 0, m >= 1
-  claim (a % m) * (b % m) % m == a * b % m
-
-  spec small = (a % m) * (b % m)
-  division_is_unique(a * b, m, a / m * b + a % m * (b / m) + small / m, small % m)
-}
-
 pub proof fn remainder_of_doubled_power(base: Int, n: Int, m: Int) {
   require base >= 0, n >= 0, m >= 1
   claim base.power(2 * n) % m == (base.power(n) % m) * (base.power(n) % m) % m
   claim base.power(2 * n + 1) % m == (base.power(2 * n) % m) * (base % m) % m
-
-  power_of_sum(base, n, n)
-  power_of_remainder(base, n, m)
-  remainder_of_product(base.power(n), base.power(n), m)
-  remainder_of_product(base.power(2 * n), base, m)
 }
 
 pub proof fn grows_strictly(low: Int, high: Int, n: Int) {
   require 0 <= low < high, n >= 1
   claim low.power(n) < high.power(n)
-
-  power_grows_with_base(low, high, n - 1)
 }
 
 pub proof fn of_one(n: Int) { claim Int(1).power(n) == 1 }

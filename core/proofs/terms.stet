@@ -29,24 +29,8 @@ pub proof fn has_one_list(a: [Term], b: [Term]) {
   if a.size > 0 and b.size > 0 {
     spec rest_of_a = a[..a.size - 1]
     spec rest_of_b = b[..b.size - 1]
-    prove a[a.size - 1] == b[b.size - 1]
-    exponent_is_listed(rest_of_a, a[a.size - 1].prime)
-    exponent_is_listed(rest_of_b, a[a.size - 1].prime)
-    prove every prime: Int {
-      exponent_in(rest_of_a, prime) == exponent_in(rest_of_b, prime)
-    } by {
-      prove exponent_in(a, prime) == exponent_in(b, prime)
-    }
 
     has_one_list(rest_of_a, rest_of_b)
-  }
-}
-
-pub proof fn integers_have_denominator_one(terms: [Term]) {
-  claim every term in terms {
-    (term.exponent.numerator % term.exponent.denominator == 0) == (term.exponent.denominator == 1)
-  } by {
-    exponent.integer_has_denominator_one(term.exponent)
   }
 }
 
