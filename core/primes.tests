@@ -43,6 +43,21 @@ test "strong pseudoprimes aren't taken for primes" {
   expect factors_of(3_825_123_056_546_413_051) == [149_491, 747_451, 34_233_211]
 }
 
+// Each product passes the Miller-Rabin test for six of the seven witnesses. The first is caught
+// only by the first witness, the second only by the second, and so on.
+test "every witness is needed" {
+  (p, q) = each(
+    (980_071, 1_960_141),
+    (840_181, 1_680_361),
+    (14_891_917, 29_783_833),
+    (1_473_421, 2_946_841),
+    (1_437_421, 4_312_261),
+    (1_145_057, 3_435_169),
+    (7_332_421, 14_664_841),
+  )
+  expect factors_of(p * q) == [p, q]
+}
+
 test "a prime that divides a witness is still a prime" {
   prime = each(407_521, 299_210_837)
   expect factors_of(prime) == [prime]

@@ -45,6 +45,15 @@ test "a leftover that's the square of the first prime not sieved out is still sp
   expect permutations(2_053 * 2_063, 1) == from_int(2_053).mul(from_int(2_063))
 }
 
+// The primes that split a run are listed 2^24 numbers at a time. These two are the first of the
+// second batch, and if they were skipped, their product would be taken for a prime.
+test "no prime is lost between two batches of the sieve" {
+  set_time_limit(120s)
+  n = 16_777_259 * 16_777_289
+  count = permutations(n, 10_000)
+  expect count.exponent_of(16_777_259).numerator == 1 and count.exponent_of(n).numerator == 0
+}
+
 test "a short run has the terms that two factorials give" {
   expect permutations(200_000, 10_000) == factorial(200_000).div(factorial(190_000))
 }

@@ -71,6 +71,16 @@ test "trailing zeros are those of the written number" {
   expect factorial(1_000_000).trailing_zeros() == 249_998
 }
 
+// This is the product of the first 15 primes, and no base has more.
+test "each of a base's primes limits the trailing zeros" {
+  base = 614_889_782_588_491_410
+  for term in from_int(base).terms {
+    expect from_int(base).pow(3).div(from_int(term.prime)).trailing_zeros(base) == 2
+  }
+
+  expect from_int(30).trailing_zeros(210) == 0
+}
+
 test "a remainder is that of the expanded number" (n: u8, modulus: Int) {
   if modulus < 1 { return }
   number = factorial(n).mul(from_int(Int.max_value() - 24).pow(3))
