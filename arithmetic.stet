@@ -37,6 +37,9 @@ pub fn Factored.div(self, other: Factored) -> Factored fails Problem {
     }
   }
 
+  // One whole number can always be divided by another.
+  claim if are_whole(@terms) and are_whole(other.terms) { succeeds }
+
   Factored { terms: lists.combine(@terms, other.terms, :difference) else fail :exponent_overflow }
 }
 
@@ -61,6 +64,7 @@ pub fn Factored.pow(self, numerator: Int, denominator: Int = 1) -> Factored fail
 
 // Returns the positive root of this degree, such as the square root for 2. It needn't be rational.
 pub fn Factored.root(self, degree: Int) -> Factored fails Problem {
+  claim succeeds == (@pow(1, degree) succeeds)
   claim if succeeds { result == @pow(1, degree) }
 
   check_at_least("degree", degree, 1)

@@ -20,6 +20,7 @@ pub fn factorial(n: Int, max_factors: Size = default_max_factors) -> Factored fa
 pub fn permutations(n: Int, k: Int, max_factors: Size = default_max_factors) -> Factored
     fails Problem {
   claim succeeds == (0 <= k <= n and k <= max_factors)
+  claim if succeeds { are_whole(result.terms) }
 
   check_at_least("k", k, 0)
   check_at_least("n", n, k)
@@ -30,6 +31,8 @@ pub fn permutations(n: Int, k: Int, max_factors: Size = default_max_factors) -> 
 // Returns the number of ways to choose k of n things. Its factors number k or n - k, whichever is
 // less, and n can be any size. If k is more than n, the count is 0, so that's refused.
 pub fn binomial(n: Int, k: Int, max_factors: Size = default_max_factors) -> Factored fails Problem {
+  claim succeeds == (0 <= k <= n and min(k, n - k) <= max_factors)
+
   check_at_least("k", k, 0)
   check_at_least("n", n, k)
   multinomial([k, n - k], max_factors)
@@ -39,8 +42,15 @@ pub fn binomial(n: Int, k: Int, max_factors: Size = default_max_factors) -> Fact
 // The largest group cancels, so only the sizes of the others count toward max_factors.
 pub fn multinomial(sizes: [Int], max_factors: Size = default_max_factors) -> Factored
     fails Problem {
+  claim succeeds
+    == ((every size in sizes { size >= 0 })
+      and sizes.sum() < 1 << 63
+      and (sizes.is_empty() or any size in sizes { sizes.sum() - size <= max_factors }))
+
   var groups = List<factorials.Count>(), total = 0
-  for size in sizes {
+  for at, size in sizes {
+    invariant total == sizes[..at].sum() and groups == sizes[..at]
+
     check_at_least("a group's size", size, 0)
     total = total.checked_add(size) else fail :total_overflow
     groups.push(size)

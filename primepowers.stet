@@ -14,7 +14,7 @@ import ./core/modular { mul_mod, pow_mod }
 import ./core/order
 import ./core/primes
 import ./core/proofs/powers
-import ./core/terms as lists { exponent_in, is_canonical, product }
+import ./core/terms as lists { are_whole, exponent_in, is_canonical, product }
 
 part arithmetic, comparison, counting, divisibility, expansion
 
@@ -81,6 +81,7 @@ pub fn one() -> Factored {
 // Splits a positive integer into primes.
 pub fn from_int(n: Int) -> Factored fails Problem {
   claim fails == (n < 1)
+  claim if succeeds { are_whole(result.terms) }
 
   check_at_least("n", n, 1)
   var factors = List<Prime>()
@@ -90,6 +91,8 @@ pub fn from_int(n: Int) -> Factored fails Problem {
 
 // Returns numerator/denominator. Both have to be positive.
 pub fn from_ratio(numerator: Int, denominator: Int) -> Factored fails Problem {
+  claim fails == (numerator < 1 or denominator < 1)
+
   check_at_least("numerator", numerator, 1)
   check_at_least("denominator", denominator, 1)
   from_int(numerator).div(from_int(denominator))

@@ -3,7 +3,7 @@
 import ./exponent { Exponent, Positive }
 import ./primes { Prime }
 import ./sieve { primes_between }
-import ./terms as lists { Term, all_below, is_canonical }
+import ./terms as lists { Term, all_below, are_whole, is_canonical }
 
 pub type Count = Int where it >= 0
 
@@ -19,7 +19,7 @@ const sieve_stride = 1 << 24
 
 // Returns the terms of the product of these numbers' factorials. Their sum has to fit in an Int.
 pub fn product(counts: [Count]) -> List<Term> {
-  claim is_canonical(result)
+  claim is_canonical(result) and are_whole(result)
 
   rising = counts.sorted()
   largest = rising.last() else return []
@@ -44,7 +44,7 @@ pub fn product(counts: [Count]) -> List<Term> {
 // Returns the terms of n * (n - 1) * ... * (n - k + 1). The time depends mostly on k, and not on n.
 pub fn falling(n: Count, k: Count) -> List<Term> {
   require k <= n
-  claim is_canonical(result)
+  claim is_canonical(result) and are_whole(result)
 
   if k == 0 { return [] }
   if k < n / short_run_ratio { return split_run(n - k + 1, k) }
@@ -66,7 +66,7 @@ pub fn falling(n: Count, k: Count) -> List<Term> {
 // the whole run, and what's left of each integer is then split by itself.
 fn split_run(first: Positive, size: Count) -> List<Term> {
   proved require first - 1 + size <= Int.max_value()
-  claim is_canonical(result)
+  claim is_canonical(result) and are_whole(result)
 
   var run = List<Positive>.filled_by(size, at => first + at)
   limit = min((first - 1 + size).isqrt(), size.saturating_mul(sieved_per_integer))
@@ -88,7 +88,7 @@ fn split_run(first: Positive, size: Count) -> List<Term> {
 
 // Takes the primes up to `limit` out of the consecutive integers from `first`, and returns them.
 fn divide_out_primes(edit run: [Positive], first: Positive, limit: Size) -> List<Term> {
-  claim is_canonical(result)
+  claim is_canonical(result) and are_whole(result)
 
   var terms = List<Term>(), low: Prime = 2
   while low <= limit {

@@ -16,7 +16,7 @@ pub Term is Shown {
 
 // Returns the terms of a product of primes, which may repeat and be in any order.
 pub fn tally(take primes: List<Prime>) -> List<Term> {
-  claim is_canonical(result)
+  claim is_canonical(result) and are_whole(result)
 
   primes.sort_by_int(prime => prime)
   var terms = List<Term>(), start = 0
@@ -135,6 +135,12 @@ pub spec fn exponent_in(terms: [Term], prime: Int) -> Exponent {
 
 pub spec fn are_integers(terms: [Term]) -> Bool {
   every term in terms { term.exponent.denominator == 1 }
+}
+
+pub spec fn are_whole(terms: [Term]) -> Bool {
+  every term in terms {
+    term.exponent.denominator == 1 and term.exponent.numerator >= 0
+  }
 }
 
 // Multiplies each exponent by `scale`, and multiplies out the powers whose exponents are then
