@@ -14,7 +14,7 @@ import ./core/modular { mul_mod, pow_mod }
 import ./core/order
 import ./core/primes
 import ./core/proofs/powers
-import ./core/terms as lists { are_whole, exponent_in, is_canonical, product }
+import ./core/terms as lists { are_whole, exponent_in, is_canonical, product, stands_for }
 
 part arithmetic, comparison, counting, divisibility, expansion
 
@@ -81,7 +81,7 @@ pub fn one() -> Factored {
 // Splits a positive integer into primes.
 pub fn from_int(n: Int) -> Factored fails Problem {
   claim fails == (n < 1)
-  claim if succeeds { are_whole(result.terms) }
+  claim if succeeds { stands_for(result.terms, n) }
 
   check_at_least("n", n, 1)
   var factors = List<Prime>()

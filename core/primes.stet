@@ -2,6 +2,7 @@
 
 import ./exponent { Positive }
 import ./modular { mul_mod, pow_mod }
+import ./numbers { product_of }
 
 // The type only gives the range. That a value is prime is up to the code that makes it.
 pub type Prime = Int where it >= 2
@@ -17,12 +18,18 @@ const rho_batch = 128
 
 // Appends the prime factors of n, with repeats and in no particular order.
 pub fn add_factors(edit factors: List<Prime>, n: Positive) {
+  claim product_of(factors) == product_of(old factors) * n
+
   var rest = n
   for prime in trial_primes {
+    invariant product_of(factors) * rest == product_of(old factors) * n
+
     if prime * prime > rest { break }
     while rest % prime == 0 {
+      invariant product_of(factors) * rest == product_of(old factors) * n
       decreases rest
 
+      proof numbers.product_with(factors, prime)
       factors.push(prime)
       rest /= prime
     }
@@ -35,6 +42,7 @@ pub fn add_factors(edit factors: List<Prime>, n: Positive) {
 // allow(deep-input): each level takes off a factor above 2^8, so there are fewer than eight.
 fn add_large_factors(edit factors: List<Prime>, n: Positive) {
   decreases n
+  claim product_of(factors) == product_of(old factors) * n
 
   if n == 1 { return }
   if n < trial_limit * trial_limit or passes_miller_rabin(u64(n)) {
@@ -78,7 +86,7 @@ fn passes_miller_rabin(n: u64) -> Bool {
 
 // Finds a divisor of a composite number. A walk seldom fails, so this nearly always takes just one.
 fn proper_divisor(n: Positive) -> Prime {
-  claim result < n
+  claim result < n and n % result == 0
 
   for offset in 1..n {
     divisor = rho_walk(u64(n), u64(offset))
@@ -92,6 +100,7 @@ fn proper_divisor(n: Positive) -> Prime {
 // divisor of n, and returns that divisor. The walk has failed if that's n itself.
 fn rho_walk(n: u64, offset: u64) -> u64 {
   require 1 <= offset < n <= Int.max_value()
+  claim result >= 1 and n % result == 0
 
   var walker: u64 = 0
   for round in 0..63 {
@@ -109,8 +118,8 @@ fn rho_walk(n: u64, offset: u64) -> u64 {
       // The batch may have caught several factors, so look for the step that caught the first.
       for _ in 0..rho_batch {
         retraced = rho_step(retraced, offset, n)
-        divisor = distance(retraced, anchor).gcd(n)
-        if divisor > 1 { return divisor }
+        divisor = Int(distance(retraced, anchor)).gcd(Int(n))
+        if divisor > 1 { return u64(divisor) }
       }
     }
   }

@@ -1,6 +1,7 @@
 // Lists of primes and their exponents.
 
 import ./exponent { Exponent, Positive }
+import ./numbers { product_of }
 import ./primes { Prime }
 
 part proofs/terms
@@ -16,15 +17,20 @@ pub Term is Shown {
 
 // Returns the terms of a product of primes, which may repeat and be in any order.
 pub fn tally(take primes: List<Prime>) -> List<Term> {
-  claim is_canonical(result) and are_whole(result)
+  claim is_canonical(result) and stands_for(result, product_of(old primes))
 
   primes.sort_by_int(prime => prime)
+  proof numbers.order_is_ignored(primes, old primes)
   var terms = List<Term>(), start = 0
   for at, prime in primes {
     invariant 0 <= start <= at and is_canonical(terms)
     invariant at == primes.size or all_below(terms, primes[at])
+    invariant start == at or at < primes.size and every i in start..at { primes[i] == primes[at] }
+    invariant stands_for(terms, product_of(primes[..start]))
 
     if primes.get(at + 1) == prime { continue }
+    proof numbers.repeats_make_a_power(primes, start, at + 1, prime)
+    proof product_with_power(terms, prime, at + 1 - start)
     terms.push(Term { prime, exponent: Exponent.from_int(at + 1 - start) })
     start = at + 1
   }
@@ -141,6 +147,11 @@ pub spec fn are_whole(terms: [Term]) -> Bool {
   every term in terms {
     term.exponent.denominator == 1 and term.exponent.numerator >= 0
   }
+}
+
+// Whether the terms multiply out to the integer n.
+pub spec fn stands_for(terms: [Term], n: Int) -> Bool {
+  are_whole(terms) and product(terms, 1) == n
 }
 
 // Multiplies each exponent by `scale`, and multiplies out the powers whose exponents are then

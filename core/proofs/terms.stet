@@ -41,6 +41,11 @@ pub proof fn product_of_parts(terms: [Term], at: Int, scale: Int) {
   if at < terms.size { product_of_parts(terms[..terms.size - 1], at, scale) }
 }
 
+pub proof fn product_with_power(terms: [Term], prime: Prime, count: Positive) {
+  claim product(terms + [Term { prime, exponent: Exponent.from_int(count) }], 1)
+    == product(terms, 1) * prime.power(count)
+}
+
 // The terms before `at` are those whose primes are at most `limit`.
 spec fn is_split(terms: [Term], at: Int, limit: Int) -> Bool {
   every i in 0..terms.size { (i < at) == (terms[i].prime <= limit) }

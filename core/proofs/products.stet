@@ -1,0 +1,38 @@
+// Lemmas about the product of a list.
+
+part of numbers
+
+pub proof fn product_with(factors: [Int], factor: Int) {
+  claim product_of(factors + [factor]) == product_of(factors) * factor
+}
+
+proof fn product_without(factors: [Int], at: Int) {
+  require 0 <= at < factors.size
+  claim product_of(factors) == product_of(factors.without(at)) * factors[at]
+
+  if at < factors.size - 1 {
+    product_without(factors[..factors.size - 1], at)
+    prove factors.without(at)
+      == factors[..factors.size - 1].without(at) + [factors[factors.size - 1]]
+    product_with(factors[..factors.size - 1].without(at), factors[factors.size - 1])
+  }
+}
+
+pub proof fn order_is_ignored(a: [Int], b: [Int]) {
+  require is_permutation(a, b)
+  decreases a.size
+  claim product_of(a) == product_of(b)
+
+  if a.last() is some(last) and b.find(last) is some(at) {
+    product_without(b, at)
+    order_is_ignored(a[..a.size - 1], b.without(at))
+  }
+}
+
+pub proof fn repeats_make_a_power(factors: [Int], start: Int, end: Int, factor: Int) {
+  require 0 <= start <= end <= factors.size, every at in start..end { factors[at] == factor }
+  decreases end
+  claim product_of(factors[..end]) == product_of(factors[..start]) * factor.power(end - start)
+
+  if start < end { repeats_make_a_power(factors, start, end - 1, factor) }
+}
