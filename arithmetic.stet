@@ -18,7 +18,16 @@ pub fn Factored.mul(self, other: Factored) -> Factored fails Problem {
     }
   }
 
-  Factored { terms: lists.combine(@terms, other.terms, :sum) else fail :exponent_overflow }
+  claim if succeeds and @is_rational() and other.is_rational() {
+    is_product(result.terms, @terms, other.terms)
+  }
+
+  terms = lists.combine(@terms, other.terms, :sum) else fail :exponent_overflow
+  prove if @is_rational() and other.is_rational() { is_product(terms, @terms, other.terms) } by {
+    lists.sums_make_product(terms, @terms, other.terms)
+  }
+
+  Factored { terms }
 }
 
 // Returns the quotient, which needn't be whole.
@@ -37,10 +46,19 @@ pub fn Factored.div(self, other: Factored) -> Factored fails Problem {
     }
   }
 
+  claim if succeeds and @is_rational() and other.is_rational() {
+    are_integers(result.terms) and is_product(@terms, result.terms, other.terms)
+  }
+
   // One whole number can always be divided by another.
   claim if are_whole(@terms) and are_whole(other.terms) { succeeds }
 
-  Factored { terms: lists.combine(@terms, other.terms, :difference) else fail :exponent_overflow }
+  terms = lists.combine(@terms, other.terms, :difference) else fail :exponent_overflow
+  prove if @is_rational() and other.is_rational() { is_product(@terms, terms, other.terms) } by {
+    lists.sums_make_product(@terms, terms, other.terms)
+  }
+
+  Factored { terms }
 }
 
 // Returns this number to the power numerator/denominator. The numerator may be 0 or negative.

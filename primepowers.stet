@@ -14,7 +14,10 @@ import ./core/modular { mul_mod, pow_mod }
 import ./core/order
 import ./core/primes
 import ./core/proofs/powers
-import ./core/terms as lists { are_whole, exponent_in, is_canonical, product, stands_for }
+import ./core/terms as lists {
+  are_integers, are_whole, exponent_in, is_canonical, is_product, product, stands_for,
+  stands_for_ratio,
+}
 
 part arithmetic, comparison, counting, divisibility, expansion
 
@@ -92,6 +95,7 @@ pub fn from_int(n: Int) -> Factored fails Problem {
 // Returns numerator/denominator. Both have to be positive.
 pub fn from_ratio(numerator: Int, denominator: Int) -> Factored fails Problem {
   claim fails == (numerator < 1 or denominator < 1)
+  claim if succeeds { stands_for_ratio(result.terms, numerator, denominator) }
 
   check_at_least("numerator", numerator, 1)
   check_at_least("denominator", denominator, 1)

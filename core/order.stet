@@ -8,7 +8,7 @@ import big { Nat }
 import ./bound { Bound, Direction, Rounding }
 import ./exponent { Exponent }
 import ./proofs/powers
-import ./terms { Term, product }
+import ./terms { Term, are_integers, product, stands_for_ratio }
 
 part proofs/order
 

@@ -3,6 +3,7 @@
 import ./exponent { Exponent, Positive }
 import ./numbers { product_of }
 import ./primes { Prime }
+import ./proofs/powers
 
 part proofs/terms
 
@@ -64,6 +65,8 @@ pub fn combine(a: [Term], b: [Term], rule: Rule) -> List<Term>? {
       rule.apply(exponent_in(a, prime), exponent_in(b, prime)) is none
     }
   }
+
+  claim if result is some(terms) and are_integers(a) and are_integers(b) { are_integers(terms) }
 
   zero = Exponent.from_int(0)
   var terms = List<Term>(), i = 0, j = 0
@@ -154,10 +157,21 @@ pub spec fn stands_for(terms: [Term], n: Int) -> Bool {
   are_whole(terms) and product(terms, 1) == n
 }
 
+// Whether the terms multiply out to the fraction top/bottom, which needn't be in lowest terms.
+pub spec fn stands_for_ratio(terms: [Term], top: Int, bottom: Int) -> Bool {
+  are_integers(terms) and product(terms, 1) * bottom == top * product(terms, -1)
+}
+
+// Whether `whole` is a times b, when all three are multiplied out to fractions.
+pub spec fn is_product(whole: [Term], a: [Term], b: [Term]) -> Bool {
+  stands_for_ratio(whole, product(a, 1) * product(b, 1), product(a, -1) * product(b, -1))
+}
+
 // Multiplies each exponent by `scale`, and multiplies out the powers whose exponents are then
 // positive. So for a rational number, a scale of 1 gives its numerator, and -1 its denominator.
 pub spec fn product(terms: [Term], scale: Int) -> Int {
   claim result >= 1
+  claim if scale == -1 and are_whole(terms) { result == 1 }
 
   last = terms.last() else return 1
   product(terms[..terms.size - 1], scale)

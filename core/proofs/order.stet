@@ -46,6 +46,21 @@ proof fn common_scale_clears(a: [Term], b: [Term]) {
   claim clears(common_scale(a, b), a) and clears(common_scale(a, b), b)
 }
 
+// If x is a/b and y is c/d, then `is_less` gives the usual order of those fractions.
+pub proof fn fractions_cross_multiply(x: [Term], a: Int, b: Int, y: [Term], c: Int, d: Int) {
+  require a >= 1, b >= 1, c >= 1, d >= 1, stands_for_ratio(x, a, b), stands_for_ratio(y, c, d)
+  claim is_less(x, y) == (a * d < c * b)
+
+  integers_need_no_scale(x)
+  integers_need_no_scale(y)
+  ratios_give_order(product(x, 1) * product(y, -1), product(y, 1) * product(x, -1), a * d, c * b)
+}
+
+proof fn integers_need_no_scale(terms: [Term]) {
+  require are_integers(terms)
+  claim product_of_denominators(terms) == 1
+}
+
 proof fn dropping_keeps_ratio(
   a: [Term],
   b: [Term],

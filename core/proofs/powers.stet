@@ -26,3 +26,15 @@ pub proof fn grows_strictly(low: Int, high: Int, n: Int) {
 }
 
 pub proof fn of_one(n: Int) { claim Int(1).power(n) == 1 }
+
+// A power with a negative exponent counts as 1, so this is base^(m + n) = base^m * base^n with the
+// denominators multiplied across.
+pub proof fn signed_sum(base: Int, m: Int, n: Int) {
+  claim base.power(m + n) * base.power(-m) * base.power(-n)
+    == base.power(m) * base.power(n) * base.power(-(m + n))
+
+  power_of_sum(base, max(m + n, 0), max(-m, 0))
+  power_of_sum(base, max(m + n, 0) + max(-m, 0), max(-n, 0))
+  power_of_sum(base, max(m, 0), max(n, 0))
+  power_of_sum(base, max(m, 0) + max(n, 0), max(-(m + n), 0))
+}

@@ -46,6 +46,60 @@ pub proof fn product_with_power(terms: [Term], prime: Prime, count: Positive) {
     == product(terms, 1) * prime.power(count)
 }
 
+// Adding two fractions' exponents multiplies the fractions.
+pub proof fn sums_make_product(whole: [Term], a: [Term], b: [Term]) {
+  require is_canonical(whole), is_canonical(a), is_canonical(b)
+  require are_integers(whole), are_integers(a), are_integers(b)
+  require every prime: Int {
+    count_in(whole, prime) == count_in(a, prime) + count_in(b, prime)
+  }
+
+  decreases whole.size + a.size + b.size
+  claim is_product(whole, a, b)
+
+  if whole.size + a.size + b.size > 0 {
+    spec top = max(last_prime(whole), max(last_prime(a), last_prime(b)))
+    top_splits_off(whole, top)
+    top_splits_off(a, top)
+    top_splits_off(b, top)
+    sums_make_product(below(whole, top), below(a, top), below(b, top))
+    powers.signed_sum(top, count_in(a, top), count_in(b, top))
+    spec m = count_in(a, top)
+    spec n = count_in(b, top)
+    prove count_in(whole, top) == m + n
+    prove product(whole, 1) * (product(a, -1) * product(b, -1))
+      == product(below(whole, top), 1) * (product(below(a, top), -1) * product(below(b, top), -1))
+        * (top.power(m + n) * top.power(-m) * top.power(-n))
+    prove product(a, 1) * product(b, 1) * product(whole, -1)
+      == product(below(a, top), 1) * product(below(b, top), 1) * product(below(whole, top), -1)
+        * (top.power(m) * top.power(n) * top.power(-(m + n)))
+  }
+}
+
+proof fn top_splits_off(terms: [Term], top: Int) {
+  require is_canonical(terms), are_integers(terms), top >= last_prime(terms)
+
+  spec rest = below(terms, top)
+
+  claim is_canonical(rest) and are_integers(rest)
+  claim product(terms, 1) == product(rest, 1) * top.power(count_in(terms, top))
+  claim product(terms, -1) == product(rest, -1) * top.power(-count_in(terms, top))
+  claim every prime: Int {
+    count_in(rest, prime) == if prime == top { 0 } else { count_in(terms, prime) }
+  }
+}
+
+// A prime's exponent, in a list whose exponents are integers.
+pub spec fn count_in(terms: [Term], prime: Int) -> Int { exponent_in(terms, prime).numerator }
+
+spec fn last_prime(terms: [Term]) -> Int {
+  if terms.last() is some(last) { last.prime } else { 0 }
+}
+
+spec fn below(terms: [Term], top: Int) -> [Term] {
+  if terms.last() is some(last) and last.prime == top { terms[..terms.size - 1] } else { terms }
+}
+
 // The terms before `at` are those whose primes are at most `limit`.
 spec fn is_split(terms: [Term], at: Int, limit: Int) -> Bool {
   every i in 0..terms.size { (i < at) == (terms[i].prime <= limit) }
