@@ -1,6 +1,6 @@
 import ./primes
 
-fn is_prime(n: Prime) -> Bool {
+fn has_one_factor(n: Prime) -> Bool {
   var factors = List<Prime>()
   primes.add_factors(edit factors, n)
   factors.size == 1
@@ -9,7 +9,7 @@ fn is_prime(n: Prime) -> Bool {
 fn primes_by_factoring(low: Prime, high: Int) -> List<Prime> {
   var found = List<Prime>()
   for n in low..=high {
-    if is_prime(n) { found.push(n) }
+    if has_one_factor(n) { found.push(n) }
   }
 
   found

@@ -1,0 +1,54 @@
+// Lemmas about divisors and primes.
+
+part of numbers
+
+pub proof fn multiple_is_divisible(divisor: Int, times: Int) {
+  require divisor >= 1
+  claim divisor * times % divisor == 0 and divisor * times / divisor == times
+}
+
+// A divisor of a divisor is a divisor.
+pub proof fn divides_through(small: Int, middle: Int, large: Int) {
+  require small >= 1, middle >= 1, large >= 0, middle % small == 0, large % middle == 0
+  claim large % small == 0
+
+  multiple_is_divisible(small, middle / small * (large / middle))
+}
+
+// The least divisor of n from `from` on.
+spec fn least_divisor(n: Int, from: Int) -> Int {
+  decreases n - from
+  claim if 2 <= from <= n {
+    from <= result <= n and n % result == 0 and every divisor in from..result { n % divisor != 0 }
+  }
+
+  if from < 2 or from >= n or n % from == 0 { from } else { least_divisor(n, from + 1) }
+}
+
+pub spec fn least_prime(n: Int) -> Int { least_divisor(n, 2) }
+
+proof fn least_divisor_is_least(n: Int, divisor: Int) {
+  require n >= 2, divisor >= 2, n % divisor == 0
+  claim least_prime(n) <= divisor
+}
+
+// Every number from 2 on is a prime, or has a prime factor up to its square root.
+pub proof fn has_a_prime_factor(n: Int) {
+  require n >= 2
+
+  spec prime = least_prime(n)
+
+  claim 2 <= prime <= n and is_prime(prime) and n % prime == 0
+  claim is_prime(n) or prime * prime <= n
+
+  prove every divisor in 2..prime { prime % divisor != 0 } by {
+    if prime % divisor == 0 { divides_through(divisor, prime, n) }
+  }
+
+  if prime < n {
+    spec other = n / prime
+    prove other >= 2 and n == other * prime
+    multiple_is_divisible(other, prime)
+    least_divisor_is_least(n, other)
+  }
+}

@@ -1,0 +1,59 @@
+// Why the sieve finds the primes, and nothing else.
+
+part of sieve
+
+// Whether the sifter crosses out the odd number at this position.
+spec fn is_crossed(position: Int, sifter: Int) -> Bool {
+  sifter >= 1 and (2 * position + 1) % sifter == 0 and 2 * position + 1 >= sifter * sifter
+}
+
+// The positions of an odd number's odd multiples are that number apart.
+proof fn crossings_are_apart(position: Int, sifter: Int) {
+  require position >= 0, sifter % 2 == 1, is_crossed(position, sifter)
+  claim is_crossed(position + sifter, sifter)
+  claim every other in max(position - sifter + 1, 0)..position + sifter {
+    other == position or not is_crossed(other, sifter)
+  }
+
+  spec times = (2 * position + 1) / sifter
+  numbers.multiple_is_divisible(sifter, times + 2)
+  prove every other in max(position - sifter + 1, 0)..position + sifter {
+    other == position or not is_crossed(other, sifter)
+  } by {
+    spec other_times = (2 * other + 1) / sifter
+    if is_crossed(other, sifter) {
+      prove 2 * (other - position) == (other_times - times) * sifter
+      prove -1 <= other_times - times <= 1
+    }
+  }
+}
+
+proof fn first_crossing(start: Int, sifter: Int) {
+  require start >= 0, sifter >= 3, sifter % 2 == 1
+
+  spec square_at = sifter * sifter / 2 - start
+  spec at = if square_at >= 0 { square_at } else { square_at.floor_mod(sifter) }
+
+  claim at >= 0 and is_crossed(start + at, sifter)
+  claim every before in 0..at { not is_crossed(start + before, sifter) }
+
+  prove sifter * sifter % 2 == 1
+  spec steps = (at - square_at) / sifter
+  prove steps >= 0 and at == square_at + steps * sifter
+  numbers.multiple_is_divisible(sifter, sifter + 2 * steps)
+  crossings_are_apart(start + at, sifter)
+}
+
+proof fn survivors_are_prime(position: Int, sifters: [Prime], root: Int) {
+  require position >= 1, root >= 0, 2 * position + 1 < (root + 1) * (root + 1)
+  require are_primes_between(sifters, 3, root)
+  claim is_prime(2 * position + 1) == every sifter in sifters { not is_crossed(position, sifter) }
+
+  spec n = 2 * position + 1
+  spec least = numbers.least_prime(n)
+  numbers.has_a_prime_factor(n)
+  if not is_prime(n) {
+    prove 3 <= least <= root
+    prove sifters.has(least) and is_crossed(position, least)
+  }
+}
