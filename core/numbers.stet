@@ -11,6 +11,24 @@ pub spec fn is_prime(n: Int) -> Bool {
   n >= 2 and every divisor in 2..n { n % divisor != 0 }
 }
 
+pub spec fn has_no_prime_up_to(n: Int, limit: Int) -> Bool {
+  every prime in 2..=limit {
+    if is_prime(prime) { n % prime != 0 }
+  }
+}
+
+// How many times n can be divided by `divisor`.
+pub spec fn times_dividing(n: Int, divisor: Int) -> Int {
+  decreases n
+  claim result >= 0
+
+  if n < 1 or divisor < 2 or n % divisor != 0 {
+    0
+  } else {
+    1 + times_dividing(n / divisor, divisor)
+  }
+}
+
 pub spec fn product_of(factors: [Int]) -> Int {
   claim if every factor in factors { factor >= 1 } { result >= 1 }
 

@@ -2,13 +2,17 @@
 
 import ./exponent { Positive }
 import ./modular { mul_mod, pow_mod }
-import ./numbers { product_of }
+import ./numbers { has_no_prime_up_to, is_prime, product_of, times_dividing }
+import ./proofs/powers
+import ./sieve { are_primes_between, are_rising, primes_between }
+
+part proofs/primes
 
 // The type only gives the range. That a value is prime is up to the code that makes it.
 pub type Prime = Int where it >= 2
 
 const trial_limit = 256
-const trial_primes: List<Prime> = primes_for_trial_division()
+const trial_primes: List<Prime> = primes_between(2, trial_limit - 1)
 
 // No composite number below 2^64 passes the Miller-Rabin test for all of these (Sinclair, 2011).
 const witnesses: [u64; 7] = [2, 325, 9375, 28178, 450775, 9780504, 1795265022]
@@ -19,16 +23,32 @@ const rho_batch = 128
 // Appends the prime factors of n, with repeats and in no particular order.
 pub fn add_factors(edit factors: List<Prime>, n: Positive) {
   claim product_of(factors) == product_of(old factors) * n
+  claim if are_probable_primes(old factors) { are_probable_primes(factors) }
 
+  prove are_rising(trial_primes) and are_primes_between(trial_primes, 2, trial_limit - 1)
   var rest = n
-  for prime in trial_primes {
+  for at, prime in trial_primes {
+    invariant if are_probable_primes(old factors) { are_probable_primes(factors) }
+    invariant has_no_prime_up_to(rest, (trial_primes.get(at) else trial_limit) - 1)
     invariant product_of(factors) * rest == product_of(old factors) * n
 
-    if prime * prime > rest { break }
+    proof sieve.gap_has_no_prime(trial_primes, 2, trial_limit - 1, at + 1)
+    if prime * prime > rest {
+      prove rest == 1 or is_prime(rest) by {
+        if rest > 1 { numbers.unsifted_is_prime(rest, prime - 1) }
+      }
+
+      break
+    }
+
     while rest % prime == 0 {
       invariant product_of(factors) * rest == product_of(old factors) * n
+      invariant if are_probable_primes(old factors) { are_probable_primes(factors) }
+      invariant has_no_prime_up_to(rest, prime - 1)
       decreases rest
 
+      proof numbers.quotient_divides(rest, prime)
+      proof numbers.divisor_has_no_more_primes(rest, rest / prime, prime - 1)
       proof numbers.product_with(factors, prime)
       factors.push(prime)
       rest /= prime
@@ -38,50 +58,68 @@ pub fn add_factors(edit factors: List<Prime>, n: Positive) {
   add_large_factors(edit factors, rest)
 }
 
-// n has to be a prime, or have no factor below trial_limit.
 // allow(deep-input): each level takes off a factor above 2^8, so there are fewer than eight.
 fn add_large_factors(edit factors: List<Prime>, n: Positive) {
+  proved require n == 1 or is_prime(n) or has_no_prime_up_to(n, trial_limit - 1)
   decreases n
   claim product_of(factors) == product_of(old factors) * n
+  claim if are_probable_primes(old factors) { are_probable_primes(factors) }
 
   if n == 1 { return }
+  prove if n < trial_limit * trial_limit { is_prime(n) } by {
+    if not is_prime(n) { numbers.unsifted_is_prime(n, trial_limit - 1) }
+  }
+
+  prove is_prime(2)
   if n < trial_limit * trial_limit or passes_miller_rabin(u64(n)) {
     factors.push(n)
     return
   }
 
   divisor = proper_divisor(n)
+  prove not is_prime(n) by {
+    if is_prime(n) { numbers.prime_has_no_divisor(n, divisor) }
+  }
+
+  proof numbers.quotient_divides(n, divisor)
+  proof numbers.divisor_has_no_more_primes(n, divisor, trial_limit - 1)
+  proof numbers.divisor_has_no_more_primes(n, n / divisor, trial_limit - 1)
   add_large_factors(edit factors, divisor)
   add_large_factors(edit factors, n / divisor)
 }
 
-fn primes_for_trial_division() -> List<Prime> {
-  var found = List<Prime>()
-  for n in 2..trial_limit {
-    if found.all(prime => n % prime != 0) { found.push(n) }
-  }
-
-  found
-}
-
-// n has to be odd.
 fn passes_miller_rabin(n: u64) -> Bool {
   require n >= 3
+  claim result == passes_sinclairs_test(n)
+
+  witnesses.all(witness => passes_witness(n, witness))
+}
+
+fn passes_witness(n: u64, witness: u64) -> Bool {
+  require n >= 3
+  claim result == is_strong_probable_prime(n, witness)
+
+  // A multiple of n says nothing about n.
+  if witness % n == 0 { return true }
 
   twos = (n - 1).trailing_zeros()
-  witnesses.all(witness => {
-    // A multiple of n says nothing about n.
-    if witness % n == 0 { return true }
+  odd = (n - 1) >> twos
+  proof shift_is_power(twos)
+  prove n - 1 == odd * (1 << twos) and odd % 2 == 1
+  proof numbers.times_dividing_is(odd, 2, twos)
+  prove twos == times_dividing(n - 1, 2) and odd == (n - 1) / Int(2).power(twos)
+  var power = pow_mod(witness, odd, n)
+  if power == 1 { return true }
+  for step in 0..twos {
+    invariant power == squared_power(witness, odd, step, n)
+    invariant every earlier in 0..step { squared_power(witness, odd, earlier, n) != n - 1 }
 
-    var power = pow_mod(witness, (n - 1) >> twos, n)
-    if power == 1 { return true }
-    for _ in 0..twos {
-      if power == n - 1 { return true }
-      power = mul_mod(power, power, n)
-    }
+    if power == n - 1 { return true }
+    proof squaring_doubles(witness, odd, step, n)
+    power = mul_mod(power, power, n)
+  }
 
-    false
-  })
+  false
 }
 
 // Finds a divisor of a composite number. A walk seldom fails, so this nearly always takes just one.
@@ -136,3 +174,53 @@ inline fn rho_step(x: u64, offset: u64, n: u64) -> u64 {
 }
 
 fn distance(a: u64, b: u64) -> u64 { max(a, b) - min(a, b) }
+
+// The claims are written in terms of these definitions.
+
+// Sinclair found by a search that no odd composite number below 2^64 passes his test. That's too
+// long to prove here, so it's a condition of each claim that needs it.
+pub spec fn sinclair_is_right() -> Bool {
+  opaque
+
+  every n: Int {
+    if is_probable_prime(n) { is_prime(n) }
+  }
+}
+
+pub spec fn is_probable_prime(n: Int) -> Bool {
+  opaque
+
+  is_prime(n) or n >= 3 and n % 2 == 1 and passes_sinclairs_test(n)
+}
+
+pub spec fn are_probable_primes(factors: [Prime]) -> Bool {
+  every factor in factors { is_probable_prime(factor) }
+}
+
+// These are the published witnesses. They're written out again so that a slip in the code's list
+// breaks the proof.
+spec fn passes_sinclairs_test(n: Int) -> Bool {
+  is_strong_probable_prime(n, 2)
+    and is_strong_probable_prime(n, 325)
+    and is_strong_probable_prime(n, 9_375)
+    and is_strong_probable_prime(n, 28_178)
+    and is_strong_probable_prime(n, 450_775)
+    and is_strong_probable_prime(n, 9_780_504)
+    and is_strong_probable_prime(n, 1_795_265_022)
+}
+
+spec fn is_strong_probable_prime(n: Int, witness: Int) -> Bool {
+  opaque
+
+  if n < 3 { return false }
+  twos = times_dividing(n - 1, 2)
+  odd = (n - 1) / Int(2).power(twos)
+  witness % n == 0
+    or witness.power(odd) % n == 1
+    or any step in 0..twos { squared_power(witness, odd, step, n) == n - 1 }
+}
+
+// witness^odd, squared this many times, modulo n.
+spec fn squared_power(witness: Int, odd: Int, squarings: Int, n: Int) -> Int {
+  if n < 1 { 0 } else { witness.power(odd * Int(2).power(squarings)) % n }
+}

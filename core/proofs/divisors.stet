@@ -52,3 +52,44 @@ pub proof fn has_a_prime_factor(n: Int) {
     least_divisor_is_least(n, other)
   }
 }
+
+pub proof fn unsifted_is_prime(n: Int, limit: Int) {
+  require n >= 2, limit >= 0, has_no_prime_up_to(n, limit), n < (limit + 1) * (limit + 1)
+  claim is_prime(n)
+
+  has_a_prime_factor(n)
+}
+
+pub proof fn divisor_has_no_more_primes(n: Int, divisor: Int, limit: Int) {
+  require n >= 1, divisor >= 1, n % divisor == 0, has_no_prime_up_to(n, limit)
+  claim has_no_prime_up_to(divisor, limit)
+
+  prove every prime in 2..=limit {
+    if is_prime(prime) { divisor % prime != 0 }
+  } by {
+    if divisor % prime == 0 { divides_through(prime, divisor, n) }
+  }
+}
+
+pub proof fn quotient_divides(n: Int, divisor: Int) {
+  require n >= 1, divisor >= 1, n % divisor == 0
+  claim n / divisor >= 1 and n % (n / divisor) == 0
+
+  multiple_is_divisible(n / divisor, divisor)
+}
+
+pub proof fn prime_has_no_divisor(prime: Int, divisor: Int) {
+  require is_prime(prime), divisor >= 2
+  claim (prime % divisor == 0) == (divisor == prime)
+}
+
+pub proof fn times_dividing_is(rest: Int, divisor: Int, count: Int) {
+  require rest >= 1, divisor >= 2, count >= 0, rest % divisor != 0
+  decreases count
+  claim times_dividing(rest * divisor.power(count), divisor) == count
+
+  if count > 0 {
+    times_dividing_is(rest, divisor, count - 1)
+    multiple_is_divisible(divisor, rest * divisor.power(count - 1))
+  }
+}

@@ -57,3 +57,13 @@ proof fn survivors_are_prime(position: Int, sifters: [Prime], root: Int) {
     prove sifters.has(least) and is_crossed(position, least)
   }
 }
+
+// There's no prime in the gap before listed[at], or after the last one if `at` is the list's size.
+pub proof fn gap_has_no_prime(listed: [Prime], low: Int, high: Int, at: Int) {
+  require are_rising(listed), are_primes_between(listed, low, high), 0 <= at <= listed.size
+
+  spec from = if at == 0 { low } else { listed[at - 1] + 1 }
+  spec to = if at == listed.size { high + 1 } else { listed[at] }
+
+  claim every n in from..to { not is_prime(n) }
+}
