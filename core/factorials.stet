@@ -1,9 +1,12 @@
 // Finds the terms of factorials, without multiplying anything out.
 
 import ./exponent { Exponent, Positive }
-import ./primes { Prime }
+import ./numbers { has_no_prime_up_to, is_prime }
+import ./primes { Prime, are_probable_primes }
 import ./sieve { primes_between }
 import ./terms as lists { Term, all_below, are_whole, is_canonical }
+
+part proofs/factorials
 
 pub type Count = Int where it >= 0
 
@@ -73,10 +76,13 @@ fn split_run(first: Positive, size: Count) -> List<Term> {
   small = divide_out_primes(edit run, first, limit)
   var large = List<Prime>()
   for rest in take run {
+    invariant are_probable_primes(large)
+
     if rest == 1 { continue }
 
     // It has no factor up to the limit, so it's a prime if it's below the next number's square.
     if rest / (limit + 1) <= limit {
+      proof numbers.unsifted_is_prime(rest, limit)
       large.push(rest)
     } else {
       primes.add_factors(edit large, rest)
@@ -88,18 +94,27 @@ fn split_run(first: Positive, size: Count) -> List<Term> {
 
 // Takes the primes up to `limit` out of the consecutive integers from `first`, and returns them.
 fn divide_out_primes(edit run: [Positive], first: Positive, limit: Size) -> List<Term> {
+  proved require is_sifted(run, first, 1)
   claim is_canonical(result) and are_whole(result)
+  claim is_sifted(run, first, limit)
 
   var terms = List<Term>(), low: Prime = 2
   while low <= limit {
     invariant is_canonical(terms) and all_below(terms, low)
+    invariant is_sifted(run, first, min(low - 1, limit))
     decreases limit - low
 
-    listed = primes_between(low, min(low + sieve_stride - 1, limit))
+    high = min(low + sieve_stride - 1, limit)
+    listed = primes_between(low, high)
+    proof sieve.gap_has_no_prime(listed, low, high, 0)
+    proof sifting_passes_gap(run, first, low - 1, (listed.first() else high + 1) - 1)
     for at, prime in listed {
       invariant at == listed.size or all_below(terms, listed[at])
+      invariant is_sifted(run, first, (listed.get(at) else high + 1) - 1)
 
       count = divide_out(edit run, first, prime)
+      proof sieve.gap_has_no_prime(listed, low, high, at + 1)
+      proof sifting_passes_gap(run, first, prime, (listed.get(at + 1) else high + 1) - 1)
       if count > 0 {
         terms.push(Term { prime, exponent: Exponent.from_int(count) })
       }
@@ -113,17 +128,26 @@ fn divide_out_primes(edit run: [Positive], first: Positive, limit: Size) -> List
 
 // Divides each of a prime's multiples by it as often as it goes, and returns the number of times.
 fn divide_out(edit run: [Positive], first: Positive, prime: Prime) -> Count {
-  proved require prime <= 1 << 56
+  proved require prime <= 1 << 56, is_sifted(run, first, prime - 1)
+  claim is_sifted(run, first, prime)
 
   var count = 0, at = (-first).floor_mod(prime)
+  proof only_multiples_have_it(run, first, prime, at)
   while at < run.size {
+    invariant at >= 0 and (first + at) % prime == 0 and is_sifted(run, first, prime - 1)
+    invariant every done, rest in run { done >= at or rest % prime != 0 }
+
     while run[at] % prime == 0 {
+      invariant is_sifted(run, first, prime - 1)
+      invariant every done, rest in run { done >= at or rest % prime != 0 }
       decreases run[at]
 
+      proof dividing_keeps_leftover(run[at], first + at, prime)
       run[at] /= prime
       count += 1
     }
 
+    proof only_multiples_have_it(run, first, prime, at)
     at += prime
   }
 

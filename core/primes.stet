@@ -190,6 +190,8 @@ pub spec fn sinclair_is_right() -> Bool {
 pub spec fn is_probable_prime(n: Int) -> Bool {
   opaque
 
+  claim if is_prime(n) { result }
+
   is_prime(n) or n >= 3 and n % 2 == 1 and passes_sinclairs_test(n)
 }
 

@@ -2,7 +2,7 @@
 
 import ./exponent { Exponent, Positive }
 import ./numbers { product_of }
-import ./primes { Prime }
+import ./primes { Prime, are_probable_primes, is_probable_prime }
 import ./proofs/powers
 
 part proofs/terms
@@ -18,6 +18,7 @@ pub Term is Shown {
 
 // Returns the terms of a product of primes, which may repeat and be in any order.
 pub fn tally(take primes: List<Prime>) -> List<Term> {
+  proved require are_probable_primes(primes)
   claim is_canonical(result) and stands_for(result, product_of(old primes))
 
   primes.sort_by_int(prime => prime)
@@ -125,11 +126,14 @@ pub fn raise(terms: [Term], top: Int, bottom: Positive) -> List<Term>? {
 
 // The claims are written in terms of these definitions.
 
-// The primes rise, and no exponent is 0.
+// The bases are probable primes, they rise, and no exponent is 0.
 pub spec fn is_canonical(terms: [Term]) -> Bool {
-  (every term in terms { term.exponent.numerator != 0 }) and every j in 0..terms.size {
-    every i in 0..j { terms[i].prime < terms[j].prime }
-  }
+  (every term in terms {
+    is_probable_prime(term.prime) and term.exponent.numerator != 0
+  })
+    and every j in 0..terms.size {
+      every i in 0..j { terms[i].prime < terms[j].prime }
+    }
 }
 
 pub spec fn all_below(terms: [Term], limit: Int) -> Bool {

@@ -1,0 +1,46 @@
+// Why the terms of a factorial, or of a run of integers, are right.
+
+part of factorials
+
+// Whether `rest` is a divisor of n that has no prime up to the limit.
+spec fn is_leftover(rest: Int, n: Int, limit: Int) -> Bool {
+  rest >= 1 and n % rest == 0 and has_no_prime_up_to(rest, limit)
+}
+
+// Whether the primes up to the limit have been taken out of the consecutive integers from `first`.
+spec fn is_sifted(run: [Positive], first: Int, limit: Int) -> Bool {
+  every at, rest in run { is_leftover(rest, first + at, limit) }
+}
+
+proof fn dividing_keeps_leftover(rest: Int, n: Int, prime: Int) {
+  require n >= 1, prime >= 2, is_leftover(rest, n, prime - 1), rest % prime == 0
+  claim is_leftover(rest / prime, n, prime - 1)
+
+  numbers.quotient_divides(rest, prime)
+  numbers.divides_through(rest / prime, rest, n)
+  numbers.divisor_has_no_more_primes(rest, rest / prime, prime - 1)
+}
+
+// The leftovers between two multiples of a prime have nothing to give up.
+proof fn only_multiples_have_it(run: [Positive], first: Int, prime: Int, multiple_at: Int) {
+  require first >= 1, prime >= 2, multiple_at >= 0, (first + multiple_at) % prime == 0
+  require is_sifted(run, first, prime - 1)
+  claim (first + multiple_at + prime) % prime == 0
+  claim every at, rest in run {
+    if at != multiple_at and multiple_at - prime < at < multiple_at + prime { rest % prime != 0 }
+  }
+
+  prove every at, rest in run {
+    if at != multiple_at and multiple_at - prime < at < multiple_at + prime { rest % prime != 0 }
+  } by {
+    if rest % prime == 0 {
+      numbers.divides_through(prime, rest, first + at)
+      prove at - multiple_at == ((first + at) / prime - (first + multiple_at) / prime) * prime
+    }
+  }
+}
+
+proof fn sifting_passes_gap(run: [Positive], first: Int, done: Int, limit: Int) {
+  require is_sifted(run, first, done), every n in done + 1..limit + 1 { not is_prime(n) }
+  claim is_sifted(run, first, limit)
+}
