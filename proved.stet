@@ -2,7 +2,8 @@
 
 import ./core/exponent
 import ./core/order
-import ./core/terms { exponent_in }
+import ./core/primes { sinclair_is_right }
+import ./core/terms { exponent_in, stands_for_ratio }
 import ./primepowers { Comparison, Factored, Fraction, from_int, from_ratio }
 
 // If every prime has an exponent of the same value in two numbers, their lists are identical.
@@ -19,6 +20,27 @@ pub proof fn equal_exponents_make_identical_lists(a: Factored, b: Factored) {
   }
 
   terms.has_one_list(a.terms, b.terms)
+}
+
+// If neither of two numbers is less than the other, their lists are identical.
+pub proof fn equal_numbers_have_identical_lists(a: Factored, b: Factored) {
+  require sinclair_is_right()
+  require not order.is_less(a.terms, b.terms), not order.is_less(b.terms, a.terms)
+  claim a == b
+
+  terms.bases_are_prime(a.terms)
+  terms.bases_are_prime(b.terms)
+  order.unordered_lists_are_identical(a.terms, b.terms)
+}
+
+// A fraction is called whole exactly when its denominator divides its numerator.
+pub proof fn whole_means_an_integer(number: Factored, top: Int, bottom: Int) {
+  require sinclair_is_right()
+  require top >= 1, bottom >= 1, stands_for_ratio(number.terms, top, bottom)
+  claim number.is_whole() == (top % bottom == 0)
+
+  terms.bases_are_prime(number.terms)
+  terms.whole_when_it_divides(number.terms, top, bottom)
 }
 
 pub fn expand_integer(n: Int) -> Int {
@@ -56,10 +78,15 @@ pub fn compare_integers(a: Int, b: Int, max_work: Size) -> Comparison {
 // Compares a/b with c/d.
 pub fn compare_ratios(a: Int, b: Int, c: Int, d: Int, max_work: Size) -> Comparison {
   claim if succeeds { is_true_of(result, a * d, c * b) }
+  claim if succeeds and sinclair_is_right() and a * d == c * b { result == :equal }
 
   (x, y) = (from_ratio(a, b), from_ratio(c, d))
   proof order.fractions_cross_multiply(x.terms, a, b, y.terms, c, d)
   proof order.fractions_cross_multiply(y.terms, c, d, x.terms, a, b)
+  prove if sinclair_is_right() and a * d == c * b { x == y } by {
+    equal_numbers_have_identical_lists(x, y)
+  }
+
   x.compare(y, max_work)
 }
 

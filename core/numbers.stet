@@ -1,7 +1,7 @@
 // Ordinary arithmetic, for claims to be written in. None of it runs, and it shares nothing with the
 // code that it describes.
 
-part proofs/divisors, proofs/products
+part proofs/divisors, proofs/factoring, proofs/products
 
 pub spec fn is_prime(n: Int) -> Bool {
   opaque

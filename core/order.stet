@@ -8,7 +8,9 @@ import big { Nat }
 import ./bound { Bound, Direction, Rounding }
 import ./exponent { Exponent }
 import ./proofs/powers
-import ./terms { Term, are_integers, product, stands_for_ratio }
+import ./terms {
+  Term, are_integers, exponent_in, has_prime_bases, is_canonical, product, stands_for_ratio,
+}
 
 part proofs/order
 

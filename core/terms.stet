@@ -1,11 +1,11 @@
 // Lists of primes and their exponents.
 
-import ./exponent { Exponent, Positive }
-import ./numbers { product_of }
-import ./primes { Prime, are_probable_primes, is_probable_prime }
+import ./exponent as exponents { Exponent, Positive }
+import ./numbers { is_prime, product_of, times_dividing }
+import ./primes { Prime, are_probable_primes, is_probable_prime, sinclair_is_right }
 import ./proofs/powers
 
-part proofs/terms
+part proofs/terms, proofs/values
 
 pub data Term { prime: Prime, exponent: Exponent }
 

@@ -56,6 +56,19 @@ pub proof fn fractions_cross_multiply(x: [Term], a: Int, b: Int, y: [Term], c: I
   ratios_give_order(product(x, 1) * product(y, -1), product(y, 1) * product(x, -1), a * d, c * b)
 }
 
+pub proof fn unordered_lists_are_identical(a: [Term], b: [Term]) {
+  require is_canonical(a), is_canonical(b), has_prime_bases(a), has_prime_bases(b)
+  require not is_less(a, b), not is_less(b, a)
+  claim a == b
+
+  common_scale_clears(a, b)
+  prove every prime: Int { exponent_in(a, prime) == exponent_in(b, prime) } by {
+    terms.same_value_has_same_exponent(a, b, common_scale(a, b), prime)
+  }
+
+  terms.has_one_list(a, b)
+}
+
 proof fn integers_need_no_scale(terms: [Term]) {
   require are_integers(terms)
   claim product_of_denominators(terms) == 1

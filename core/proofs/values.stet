@@ -1,0 +1,101 @@
+// If a list's bases are prime, its exponents can be read off its value.
+
+part of terms
+
+pub spec fn has_prime_bases(terms: [Term]) -> Bool {
+  every term in terms { is_prime(term.prime) }
+}
+
+pub proof fn bases_are_prime(terms: [Term]) {
+  require is_canonical(terms), sinclair_is_right()
+  claim has_prime_bases(terms)
+}
+
+pub spec fn scaled(exponent: Exponent, scale: Int) -> Int {
+  exponent.numerator * scale / exponent.denominator
+}
+
+pub proof fn exponent_is_times_dividing(terms: [Term], scale: Int, prime: Int) {
+  require is_canonical(terms), has_prime_bases(terms), is_prime(prime)
+  claim times_dividing(product(terms, scale), prime)
+    == max(scaled(exponent_in(terms, prime), scale), 0)
+
+  if terms.last() is some(last) {
+    spec rest = terms[..terms.size - 1]
+    spec count = scaled(last.exponent, scale)
+    exponent_is_times_dividing(rest, scale, prime)
+    numbers.times_dividing_product(product(rest, scale), last.prime.power(count), prime)
+    numbers.times_dividing_power(last.prime, count, prime)
+    numbers.times_dividing_prime(last.prime, prime)
+  }
+}
+
+pub proof fn ratio_gives_count(terms: [Term], top: Int, bottom: Int, prime: Int) {
+  require is_canonical(terms), has_prime_bases(terms), is_prime(prime)
+  require top >= 1, bottom >= 1, stands_for_ratio(terms, top, bottom)
+  claim count_in(terms, prime) == times_dividing(top, prime) - times_dividing(bottom, prime)
+
+  exponent_is_times_dividing(terms, 1, prime)
+  exponent_is_times_dividing(terms, -1, prime)
+  numbers.times_dividing_product(product(terms, 1), bottom, prime)
+  numbers.times_dividing_product(top, product(terms, -1), prime)
+}
+
+// A fraction's exponents are all positive exactly when it's an integer.
+pub proof fn whole_when_it_divides(terms: [Term], top: Int, bottom: Int) {
+  require is_canonical(terms), has_prime_bases(terms)
+  require top >= 1, bottom >= 1, stands_for_ratio(terms, top, bottom)
+  claim are_whole(terms) == (top % bottom == 0)
+
+  if top % bottom == 0 {
+    prove every term in terms { term.exponent.numerator >= 0 } by {
+      ratio_gives_count(terms, top, bottom, term.prime)
+      numbers.divisor_has_fewer(bottom, top, term.prime)
+    }
+  }
+
+  numbers.multiple_is_divisible(bottom, product(terms, 1))
+}
+
+// The last condition says that a^scale and b^scale are the same fraction.
+pub proof fn same_value_has_same_exponent(a: [Term], b: [Term], scale: Int, prime: Int) {
+  require is_canonical(a), is_canonical(b), has_prime_bases(a), has_prime_bases(b), scale >= 1
+  require every term in a { scale % term.exponent.denominator == 0 }
+  require every term in b { scale % term.exponent.denominator == 0 }
+  require product(a, scale) * product(b, -scale) == product(b, scale) * product(a, -scale)
+  claim exponent_in(a, prime) == exponent_in(b, prime)
+
+  if is_prime(prime) {
+    exponent_is_times_dividing(a, scale, prime)
+    exponent_is_times_dividing(a, -scale, prime)
+    exponent_is_times_dividing(b, scale, prime)
+    exponent_is_times_dividing(b, -scale, prime)
+    numbers.times_dividing_product(product(a, scale), product(b, -scale), prime)
+    numbers.times_dividing_product(product(b, scale), product(a, -scale), prime)
+    scaling_is_exact(exponent_in(a, prime), scale)
+    scaling_is_exact(exponent_in(b, prime), scale)
+    scaling_keeps_apart(exponent_in(a, prime), exponent_in(b, prime), scale)
+  }
+}
+
+proof fn scaling_is_exact(exponent: Exponent, scale: Int) {
+  require scale >= 1, scale % exponent.denominator == 0
+  claim scaled(exponent, scale) * exponent.denominator == exponent.numerator * scale
+  claim scaled(exponent, -scale) == -scaled(exponent, scale)
+
+  numbers.multiple_is_divisible(
+    exponent.denominator,
+    exponent.numerator * (scale / exponent.denominator),
+  )
+}
+
+proof fn scaling_keeps_apart(a: Exponent, b: Exponent, scale: Int) {
+  require scale >= 1, scale % a.denominator == 0, scale % b.denominator == 0
+  require scaled(a, scale) == scaled(b, scale)
+  claim a == b
+
+  scaling_is_exact(a, scale)
+  scaling_is_exact(b, scale)
+  prove a.numerator * b.denominator * scale == b.numerator * a.denominator * scale
+  exponents.has_one_form(a, b)
+}
