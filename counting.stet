@@ -9,6 +9,7 @@ pub const default_max_factors = 100_000_000
 // Returns n!, the number of orders that n things can be in.
 pub fn factorial(n: Int, max_factors: Size = default_max_factors) -> Factored fails Problem {
   claim succeeds == (0 <= n <= max_factors)
+  claim if succeeds { stands_for(result.terms, factorial_of(n)) }
 
   check_at_least("n", n, 0)
   if n > max_factors { fail :too_many_factors(max_factors) }

@@ -11,6 +11,7 @@ import ./core/expand
 import ./core/exponent as exponents { fits }
 import ./core/factorials
 import ./core/modular { mul_mod, pow_mod }
+import ./core/numbers { factorial_of }
 import ./core/order
 import ./core/primes
 import ./core/proofs/powers

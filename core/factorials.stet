@@ -1,10 +1,12 @@
 // Finds the terms of factorials, without multiplying anything out.
 
 import ./exponent { Exponent, Positive }
-import ./numbers { has_no_prime_up_to, is_prime }
+import ./numbers { has_no_prime_up_to, is_prime, legendre, product_of_factorials, times_dividing }
 import ./primes { Prime, are_probable_primes }
-import ./sieve { primes_between }
-import ./terms as lists { Term, all_below, are_whole, is_canonical }
+import ./sieve { are_primes_between, primes_between }
+import ./terms as lists {
+  Term, all_below, are_whole, count_in, has_prime_bases, is_canonical, stands_for,
+}
 
 part proofs/factorials
 
@@ -22,7 +24,7 @@ const sieve_stride = 1 << 24
 
 // Returns the terms of the product of these numbers' factorials. Their sum has to fit in an Int.
 pub fn product(counts: [Count]) -> List<Term> {
-  claim is_canonical(result) and are_whole(result)
+  claim is_canonical(result) and stands_for(result, product_of_factorials(counts))
 
   rising = counts.sorted()
   largest = rising.last() else return []
@@ -31,16 +33,28 @@ pub fn product(counts: [Count]) -> List<Term> {
   terms.reserve(listed.size)
   for at, prime in listed {
     invariant is_canonical(terms) and (at == listed.size or all_below(terms, listed[at]))
+    invariant are_whole(terms) and has_prime_bases(terms) and all_below(terms, largest + 1)
+    invariant agrees_on(terms, listed[..at], product_of_factorials(counts))
 
     var total = multiplicity(largest, prime)
-    for count in reverse rising[..rising.size - 1] {
-      if count < prime { break }
+    for i, count in reverse rising[..rising.size - 1] {
+      invariant total == rising[i..].sum(each => legendre(each, prime))
+
+      if count < prime {
+        proof numbers.small_counts_add_nothing(rising[..i + 1], prime)
+        break
+      }
+
       total = total.checked_add(multiplicity(count, prime)) else panic("the counts' sum fits")
     }
 
+    prove total == rising.sum(each => legendre(each, prime))
+    proof numbers.legendre_adds_up(counts, prime)
+    prove total == times_dividing(product_of_factorials(counts), prime)
     terms.push(Term { prime, exponent: Exponent.from_int(total) })
   }
 
+  proof factorials_are_listed(terms, listed, largest, counts)
   terms
 }
 
@@ -156,10 +170,11 @@ fn divide_out(edit run: [Positive], first: Positive, prime: Prime) -> Count {
 
 // Legendre's formula, for the exponent of a prime in n!.
 fn multiplicity(n: Count, prime: Prime) -> Count {
-  claim result >= n / prime
+  claim result >= n / prime and result == legendre(n, prime)
 
   var total = 0, rest = n
   while rest >= prime {
+    invariant total + legendre(rest, prime) == legendre(n, prime)
     decreases rest
 
     rest /= prime

@@ -1,7 +1,7 @@
 // Ordinary arithmetic, for claims to be written in. None of it runs, and it shares nothing with the
 // code that it describes.
 
-part proofs/divisors, proofs/factoring, proofs/products
+part proofs/divisors, proofs/factoring, proofs/legendre, proofs/products
 
 pub spec fn is_prime(n: Int) -> Bool {
   opaque
@@ -34,4 +34,18 @@ pub spec fn product_of(factors: [Int]) -> Int {
 
   last = factors.last() else return 1
   product_of(factors[..factors.size - 1]) * last
+}
+
+pub spec fn factorial_of(n: Int) -> Int {
+  decreases n
+  claim result >= 1
+
+  if n <= 0 { 1 } else { factorial_of(n - 1) * n }
+}
+
+pub spec fn product_of_factorials(counts: [Int]) -> Int {
+  claim result >= 1
+
+  last = counts.last() else return 1
+  product_of_factorials(counts[..counts.size - 1]) * factorial_of(last)
 }

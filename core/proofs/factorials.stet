@@ -44,3 +44,27 @@ proof fn sifting_passes_gap(run: [Positive], first: Int, done: Int, limit: Int) 
   require is_sifted(run, first, done), every n in done + 1..limit + 1 { not is_prime(n) }
   claim is_sifted(run, first, limit)
 }
+
+// Whether each of these primes has the exponent in the list that it has in n.
+spec fn agrees_on(terms: [Term], listed: [Prime], n: Int) -> Bool {
+  every prime in listed { count_in(terms, prime) == times_dividing(n, prime) }
+}
+
+proof fn factorials_are_listed(terms: [Term], listed: [Prime], high: Int, counts: [Count]) {
+  require is_canonical(terms), are_whole(terms), has_prime_bases(terms), all_below(terms, high + 1)
+  require are_primes_between(listed, 2, high), every count in counts { count <= high }
+  require agrees_on(terms, listed, product_of_factorials(counts))
+  claim stands_for(terms, product_of_factorials(counts))
+
+  spec n = product_of_factorials(counts)
+  prove every prime in 2..=max(n, lists.product(terms, 1)) {
+    if is_prime(prime) { count_in(terms, prime) == times_dividing(n, prime) }
+  } by {
+    if prime > high {
+      numbers.legendre_adds_up(counts, prime)
+      numbers.small_counts_add_nothing(counts, prime)
+    }
+  }
+
+  lists.counts_give_value(terms, n)
+}

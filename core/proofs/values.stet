@@ -99,3 +99,23 @@ proof fn scaling_keeps_apart(a: Exponent, b: Exponent, scale: Int) {
   prove a.numerator * b.denominator * scale == b.numerator * a.denominator * scale
   exponents.has_one_form(a, b)
 }
+
+// A list stands for n if it gives each prime the exponent that it has in n.
+pub proof fn counts_give_value(terms: [Term], n: Int) {
+  require is_canonical(terms), are_whole(terms), has_prime_bases(terms), n >= 1
+  require every prime in 2..=max(n, product(terms, 1)) {
+    if is_prime(prime) { count_in(terms, prime) == times_dividing(n, prime) }
+  }
+
+  claim stands_for(terms, n)
+
+  spec value = product(terms, 1)
+  prove every prime in 2..=max(n, value) {
+    if is_prime(prime) { times_dividing(value, prime) == times_dividing(n, prime) }
+  } by {
+    exponent_is_times_dividing(terms, 1, prime)
+  }
+
+  numbers.fewer_primes_divide(value, n)
+  numbers.fewer_primes_divide(n, value)
+}

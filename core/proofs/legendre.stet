@@ -1,0 +1,54 @@
+// How often a prime divides a factorial.
+
+part of numbers
+
+// Legendre's formula: n/prime + n/prime^2 + ...
+pub spec fn legendre(n: Int, prime: Int) -> Int {
+  decreases n
+  claim result >= 0
+
+  if prime < 2 or n < prime { 0 } else { n / prime + legendre(n / prime, prime) }
+}
+
+proof fn legendre_step(n: Int, prime: Int) {
+  require n >= 1, prime >= 2
+  decreases n
+  claim legendre(n, prime) == legendre(n - 1, prime) + times_dividing(n, prime)
+
+  if n % prime == 0 {
+    division_is_unique(n - 1, prime, n / prime - 1, prime - 1)
+    legendre_step(n / prime, prime)
+  } else {
+    division_is_unique(n - 1, prime, n / prime, n % prime - 1)
+  }
+}
+
+pub proof fn legendre_is_right(n: Int, prime: Int) {
+  require n >= 0, is_prime(prime)
+  decreases n
+  claim times_dividing(factorial_of(n), prime) == legendre(n, prime)
+
+  if n > 0 {
+    legendre_is_right(n - 1, prime)
+    legendre_step(n, prime)
+    times_dividing_product(factorial_of(n - 1), n, prime)
+  }
+}
+
+pub proof fn legendre_adds_up(counts: [Int], prime: Int) {
+  require is_prime(prime), every count in counts { count >= 0 }
+  claim times_dividing(product_of_factorials(counts), prime)
+    == counts.sum(count => legendre(count, prime))
+
+  if counts.last() is some(last) {
+    spec rest = counts[..counts.size - 1]
+    legendre_adds_up(rest, prime)
+    legendre_is_right(last, prime)
+    times_dividing_product(product_of_factorials(rest), factorial_of(last), prime)
+  }
+}
+
+pub proof fn small_counts_add_nothing(counts: [Int], prime: Int) {
+  require every count in counts { count < prime }
+  claim counts.sum(count => legendre(count, prime)) == 0
+}
