@@ -21,7 +21,7 @@ pub fn factorial(n: Int, max_factors: Size = default_max_factors) -> Factored fa
 pub fn permutations(n: Int, k: Int, max_factors: Size = default_max_factors) -> Factored
     fails Problem {
   claim succeeds == (0 <= k <= n and k <= max_factors)
-  claim if succeeds { are_whole(result.terms) }
+  claim if succeeds { stands_for(result.terms, product_of_run(n - k + 1, k)) }
 
   check_at_least("k", k, 0)
   check_at_least("n", n, k)

@@ -1,7 +1,10 @@
 // Finds the terms of factorials, without multiplying anything out.
 
 import ./exponent { Exponent, Positive }
-import ./numbers { has_no_prime_up_to, is_prime, legendre, product_of_factorials, times_dividing }
+import ./numbers {
+  has_no_prime_up_to, is_prime, legendre, product_of, product_of_factorials, product_of_run,
+  times_dividing,
+}
 import ./primes { Prime, are_probable_primes }
 import ./sieve { are_primes_between, primes_between }
 import ./terms as lists {
@@ -61,7 +64,7 @@ pub fn product(counts: [Count]) -> List<Term> {
 // Returns the terms of n * (n - 1) * ... * (n - k + 1). The time depends mostly on k, and not on n.
 pub fn falling(n: Count, k: Count) -> List<Term> {
   require k <= n
-  claim is_canonical(result) and are_whole(result)
+  claim is_canonical(result) and stands_for(result, product_of_run(n - k + 1, k))
 
   if k == 0 { return [] }
   if k < n / short_run_ratio { return split_run(n - k + 1, k) }
@@ -69,13 +72,17 @@ pub fn falling(n: Count, k: Count) -> List<Term> {
   listed = primes_between(2, n)
   for at, prime in listed {
     invariant is_canonical(terms) and (at == listed.size or all_below(terms, listed[at]))
+    invariant are_whole(terms) and has_prime_bases(terms) and all_below(terms, n + 1)
+    invariant agrees_on(terms, listed[..at], product_of_run(n - k + 1, k))
 
     count = multiplicity(n, prime) - multiplicity(n - k, prime)
+    proof numbers.legendre_of_run(n, k, prime)
     if count > 0 {
       terms.push(Term { prime, exponent: Exponent.from_int(count) })
     }
   }
 
+  proof run_is_listed(terms, listed, n, k)
   terms
 }
 
@@ -83,14 +90,16 @@ pub fn falling(n: Count, k: Count) -> List<Term> {
 // the whole run, and what's left of each integer is then split by itself.
 fn split_run(first: Positive, size: Count) -> List<Term> {
   proved require first - 1 + size <= Int.max_value()
-  claim is_canonical(result) and are_whole(result)
+  claim is_canonical(result) and stands_for(result, product_of_run(first, size))
 
   var run = List<Positive>.filled_by(size, at => first + at)
+  proof numbers.consecutive_make_a_run(run, first)
   limit = min((first - 1 + size).isqrt(), size.saturating_mul(sieved_per_integer))
   small = divide_out_primes(edit run, first, limit)
   var large = List<Prime>()
-  for rest in take run {
-    invariant are_probable_primes(large)
+  spec leftovers = run
+  for at, rest in take run {
+    invariant are_probable_primes(large) and product_of(large) == product_of(leftovers[..at])
 
     if rest == 1 { continue }
 
@@ -103,7 +112,14 @@ fn split_run(first: Positive, size: Count) -> List<Term> {
     }
   }
 
-  lists.combine(small, lists.tally(large), :sum) else panic("the two lists share no prime")
+  tallied = lists.tally(large)
+  terms = lists.combine(small, tallied, :sum) else panic("the two lists share no prime")
+  proof lists.sums_make_product(terms, small, tallied)
+  prove every term in terms { term.exponent.numerator >= 0 } by {
+    prove count_in(terms, term.prime) == count_in(small, term.prime) + count_in(tallied, term.prime)
+  }
+
+  terms
 }
 
 // Takes the primes up to `limit` out of the consecutive integers from `first`, and returns them.
@@ -111,11 +127,13 @@ fn divide_out_primes(edit run: [Positive], first: Positive, limit: Size) -> List
   proved require is_sifted(run, first, 1)
   claim is_canonical(result) and are_whole(result)
   claim is_sifted(run, first, limit)
+  claim lists.product(result, 1) * product_of(run) == product_of(old run)
 
   var terms = List<Term>(), low: Prime = 2
   while low <= limit {
     invariant is_canonical(terms) and all_below(terms, low)
     invariant is_sifted(run, first, min(low - 1, limit))
+    invariant lists.product(terms, 1) * product_of(run) == product_of(old run)
     decreases limit - low
 
     high = min(low + sieve_stride - 1, limit)
@@ -125,11 +143,13 @@ fn divide_out_primes(edit run: [Positive], first: Positive, limit: Size) -> List
     for at, prime in listed {
       invariant at == listed.size or all_below(terms, listed[at])
       invariant is_sifted(run, first, (listed.get(at) else high + 1) - 1)
+      invariant lists.product(terms, 1) * product_of(run) == product_of(old run)
 
       count = divide_out(edit run, first, prime)
       proof sieve.gap_has_no_prime(listed, low, high, at + 1)
       proof sifting_passes_gap(run, first, prime, (listed.get(at + 1) else high + 1) - 1)
       if count > 0 {
+        proof lists.product_with_power(terms, prime, count)
         terms.push(Term { prime, exponent: Exponent.from_int(count) })
       }
     }
@@ -144,18 +164,22 @@ fn divide_out_primes(edit run: [Positive], first: Positive, limit: Size) -> List
 fn divide_out(edit run: [Positive], first: Positive, prime: Prime) -> Count {
   proved require prime <= 1 << 56, is_sifted(run, first, prime - 1)
   claim is_sifted(run, first, prime)
+  claim prime.power(result) * product_of(run) == product_of(old run)
 
   var count = 0, at = (-first).floor_mod(prime)
   proof only_multiples_have_it(run, first, prime, at)
   while at < run.size {
     invariant at >= 0 and (first + at) % prime == 0 and is_sifted(run, first, prime - 1)
     invariant every done, rest in run { done >= at or rest % prime != 0 }
+    invariant prime.power(count) * product_of(run) == product_of(old run)
 
     while run[at] % prime == 0 {
       invariant is_sifted(run, first, prime - 1)
       invariant every done, rest in run { done >= at or rest % prime != 0 }
+      invariant prime.power(count) * product_of(run) == product_of(old run)
       decreases run[at]
 
+      proof numbers.dividing_one_factor(run, at, prime)
       proof dividing_keeps_leftover(run[at], first + at, prime)
       run[at] /= prime
       count += 1

@@ -43,6 +43,14 @@ pub spec fn factorial_of(n: Int) -> Int {
   if n <= 0 { 1 } else { factorial_of(n - 1) * n }
 }
 
+// The product of `size` consecutive integers.
+pub spec fn product_of_run(first: Int, size: Int) -> Int {
+  decreases size
+  claim if first >= 1 { result >= 1 }
+
+  if size <= 0 { 1 } else { product_of_run(first, size - 1) * (first + size - 1) }
+}
+
 pub spec fn product_of_factorials(counts: [Int]) -> Int {
   claim result >= 1
 

@@ -68,3 +68,20 @@ proof fn factorials_are_listed(terms: [Term], listed: [Prime], high: Int, counts
 
   lists.counts_give_value(terms, n)
 }
+
+proof fn run_is_listed(terms: [Term], listed: [Prime], n: Int, k: Int) {
+  spec value = product_of_run(n - k + 1, k)
+
+  require is_canonical(terms), are_whole(terms), has_prime_bases(terms), all_below(terms, n + 1)
+  require 0 <= k <= n, are_primes_between(listed, 2, n), agrees_on(terms, listed, value)
+
+  claim stands_for(terms, value)
+
+  prove every prime in 2..=max(value, lists.product(terms, 1)) {
+    if is_prime(prime) { count_in(terms, prime) == times_dividing(value, prime) }
+  } by {
+    if prime > n { numbers.legendre_of_run(n, k, prime) }
+  }
+
+  lists.counts_give_value(terms, value)
+}

@@ -48,6 +48,17 @@ pub proof fn legendre_adds_up(counts: [Int], prime: Int) {
   }
 }
 
+pub proof fn legendre_of_run(n: Int, k: Int, prime: Int) {
+  require is_prime(prime), 0 <= k <= n
+  claim times_dividing(product_of_run(n - k + 1, k), prime)
+    == legendre(n, prime) - legendre(n - k, prime)
+
+  run_completes_factorial(n - k + 1, k)
+  times_dividing_product(factorial_of(n - k), product_of_run(n - k + 1, k), prime)
+  legendre_is_right(n, prime)
+  legendre_is_right(n - k, prime)
+}
+
 pub proof fn small_counts_add_nothing(counts: [Int], prime: Int) {
   require every count in counts { count < prime }
   claim counts.sum(count => legendre(count, prime)) == 0

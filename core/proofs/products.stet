@@ -36,3 +36,30 @@ pub proof fn repeats_make_a_power(factors: [Int], start: Int, end: Int, factor: 
 
   if start < end { repeats_make_a_power(factors, start, end - 1, factor) }
 }
+
+pub proof fn dividing_one_factor(factors: [Int], at: Int, divisor: Int) {
+  require 0 <= at < factors.size, divisor >= 1, factors[at] % divisor == 0
+
+  spec divided = factors.with_item_at(at, factors[at] / divisor)
+
+  claim product_of(divided) * divisor == product_of(factors)
+
+  product_without(factors, at)
+  product_without(divided, at)
+  prove divided.without(at) == factors.without(at)
+}
+
+pub proof fn consecutive_make_a_run(factors: [Int], first: Int) {
+  require every at, factor in factors { factor == first + at }
+  claim product_of(factors) == product_of_run(first, factors.size)
+
+  if factors.size > 0 { consecutive_make_a_run(factors[..factors.size - 1], first) }
+}
+
+pub proof fn run_completes_factorial(first: Int, size: Int) {
+  require first >= 1, size >= 0
+  decreases size
+  claim factorial_of(first - 1) * product_of_run(first, size) == factorial_of(first - 1 + size)
+
+  if size > 0 { run_completes_factorial(first, size - 1) }
+}
