@@ -33,6 +33,11 @@ pub fn permutations(n: Int, k: Int, max_factors: Size = default_max_factors) -> 
 // less, and n can be any size. If k is more than n, the count is 0, so that's refused.
 pub fn binomial(n: Int, k: Int, max_factors: Size = default_max_factors) -> Factored fails Problem {
   claim succeeds == (0 <= k <= n and min(k, n - k) <= max_factors)
+  claim if succeeds {
+    stands_for_ratio(result.terms, factorial_of(n), factorial_of(k) * factorial_of(n - k))
+  }
+
+  claim if succeeds and sinclair_is_right() { result.is_whole() }
 
   check_at_least("k", k, 0)
   check_at_least("n", n, k)
@@ -48,6 +53,12 @@ pub fn multinomial(sizes: [Int], max_factors: Size = default_max_factors) -> Fac
       and sizes.sum() < 1 << 63
       and (sizes.is_empty() or any size in sizes { sizes.sum() - size <= max_factors }))
 
+  claim if succeeds {
+    stands_for_ratio(result.terms, factorial_of(sizes.sum()), product_of_factorials(sizes))
+  }
+
+  claim if succeeds and sinclair_is_right() { result.is_whole() }
+
   var groups = List<factorials.Count>(), total = 0
   for at, size in sizes {
     invariant total == sizes[..at].sum() and groups == sizes[..at]
@@ -58,7 +69,18 @@ pub fn multinomial(sizes: [Int], max_factors: Size = default_max_factors) -> Fac
   }
 
   groups.sort()
+  proof numbers.order_of_counts_is_ignored(groups, sizes)
   largest = groups.pop() else return one()
-  permutations(total, total - largest, max_factors)
+  count = permutations(total, total - largest, max_factors)
     .div(Factored { terms: factorials.product(groups) })
+  proof numbers.run_completes_factorial(largest + 1, total - largest)
+  prove product_of_factorials(sizes) == product_of_factorials(groups) * factorial_of(largest)
+  prove stands_for_ratio(count.terms, factorial_of(total), product_of_factorials(sizes))
+  prove if sinclair_is_right() { are_whole(count.terms) } by {
+    numbers.multinomial_is_an_integer(sizes)
+    lists.bases_are_prime(count.terms)
+    lists.whole_when_it_divides(count.terms, factorial_of(total), product_of_factorials(sizes))
+  }
+
+  count
 }

@@ -11,9 +11,9 @@ import ./core/expand
 import ./core/exponent as exponents { fits }
 import ./core/factorials
 import ./core/modular { mul_mod, pow_mod }
-import ./core/numbers { factorial_of, product_of_run }
+import ./core/numbers { factorial_of, product_of_factorials, product_of_run }
 import ./core/order
-import ./core/primes
+import ./core/primes { sinclair_is_right }
 import ./core/proofs/powers
 import ./core/terms as lists {
   are_integers, are_whole, exponent_in, is_canonical, is_product, product, stands_for,

@@ -1,10 +1,12 @@
 // Laws about several calls. This file is only here for its proofs.
 
+import big { Nat }
 import ./core/exponent
+import ./core/numbers { factorial_of }
 import ./core/order
 import ./core/primes { sinclair_is_right }
 import ./core/terms { exponent_in, stands_for_ratio }
-import ./primepowers { Comparison, Factored, Fraction, from_int, from_ratio }
+import ./primepowers { Comparison, Factored, Fraction, binomial, factorial, from_int, from_ratio }
 
 // If every prime has an exponent of the same value in two numbers, their lists are identical.
 pub proof fn equal_exponents_make_identical_lists(a: Factored, b: Factored) {
@@ -63,6 +65,20 @@ pub fn expand_ratio(top: Int, bottom: Int) -> Fraction {
   }
 
   from_ratio(top, bottom).to_fraction()
+}
+
+pub fn expand_factorial(n: Int) -> Nat {
+  claim if succeeds { result.value() == factorial_of(n) }
+
+  factorial(n).to_nat()
+}
+
+pub fn expand_binomial(n: Int, k: Int) -> Nat {
+  claim if succeeds {
+    result.value() * (factorial_of(k) * factorial_of(n - k)) == factorial_of(n)
+  }
+
+  binomial(n, k).to_nat()
 }
 
 pub fn compare_integers(a: Int, b: Int, max_work: Size) -> Comparison {

@@ -63,3 +63,43 @@ pub proof fn small_counts_add_nothing(counts: [Int], prime: Int) {
   require every count in counts { count < prime }
   claim counts.sum(count => legendre(count, prime)) == 0
 }
+
+proof fn sum_has_more(a: Int, b: Int, total: Int, prime: Int) {
+  require a >= 0, b >= 0, a + b <= total, prime >= 2
+  decreases total
+  claim legendre(a, prime) + legendre(b, prime) <= legendre(total, prime)
+
+  if total >= prime {
+    prove a / prime + b / prime <= total / prime
+    sum_has_more(a / prime, b / prime, total / prime, prime)
+  }
+}
+
+proof fn total_has_more(counts: [Int], prime: Int) {
+  require prime >= 2, every count in counts { count >= 0 }
+  claim counts.sum(count => legendre(count, prime)) <= legendre(counts.sum(), prime)
+
+  if counts.last() is some(last) {
+    total_has_more(counts[..counts.size - 1], prime)
+    sum_has_more(counts[..counts.size - 1].sum(), last, counts.sum(), prime)
+  }
+}
+
+pub proof fn multinomial_is_an_integer(counts: [Int]) {
+  require every count in counts { count >= 0 }
+
+  spec top = factorial_of(counts.sum())
+  spec bottom = product_of_factorials(counts)
+
+  claim top % bottom == 0
+
+  prove every prime in 2..=bottom {
+    if is_prime(prime) { times_dividing(bottom, prime) <= times_dividing(top, prime) }
+  } by {
+    legendre_adds_up(counts, prime)
+    legendre_is_right(counts.sum(), prime)
+    total_has_more(counts, prime)
+  }
+
+  fewer_primes_divide(bottom, top)
+}

@@ -63,3 +63,16 @@ pub proof fn run_completes_factorial(first: Int, size: Int) {
 
   if size > 0 { run_completes_factorial(first, size - 1) }
 }
+
+proof fn factorials_are_factors(counts: [Int]) {
+  claim product_of_factorials(counts) == product_of(counts.map(count => factorial_of(count)))
+}
+
+pub proof fn order_of_counts_is_ignored(a: [Int], b: [Int]) {
+  require is_permutation(a, b)
+  claim product_of_factorials(a) == product_of_factorials(b)
+
+  factorials_are_factors(a)
+  factorials_are_factors(b)
+  order_is_ignored(a.map(count => factorial_of(count)), b.map(count => factorial_of(count)))
+}
