@@ -93,12 +93,24 @@ pub fn Factored.divisor_count(self) -> Nat fails Problem {
 // Returns how many zeros a whole number ends with, when it's written in this base.
 pub fn Factored.trailing_zeros(self, base: Int = 10) -> Int fails Problem {
   claim succeeds == (base >= 2 and @is_whole())
+  claim if succeeds and sinclair_is_right() { ends_in_zeros(product(@terms, 1), base, result) }
 
   check_at_least("base", base, 2)
   if not @is_whole() { fail :not_whole }
-  room =
-    from_int(base).terms.map(term => @exponent_of(term.prime).numerator / term.exponent.numerator)
-  room.min() else panic("a base of 2 or more has a prime")
+  needed = from_int(base).terms
+  room = needed.map(term => @exponent_of(term.prime).numerator / term.exponent.numerator)
+  zeros = room.min() else panic("a base of 2 or more has a prime")
+  prove zeros >= 0
+  prove lists.has_room(@terms, needed, zeros)
+  prove not lists.has_room(@terms, needed, zeros + 1)
+  prove if sinclair_is_right() { ends_in_zeros(product(@terms, 1), base, zeros) } by {
+    lists.bases_are_prime(@terms)
+    lists.bases_are_prime(needed)
+    lists.power_divides(@terms, needed, zeros)
+    lists.power_divides(@terms, needed, zeros + 1)
+  }
+
+  zeros
 }
 
 // Returns what's left when a whole number is divided by `modulus`, which needn't be prime.
@@ -125,6 +137,11 @@ pub spec fn divides_every_exponent(degree: Int, terms: [Term]) -> Bool {
   degree >= 1 and every term in terms {
     term.exponent.denominator == 1 and term.exponent.numerator % degree == 0
   }
+}
+
+// Whether n, written in this base, ends with exactly this many zeros.
+pub spec fn ends_in_zeros(n: Int, base: Int, zeros: Int) -> Bool {
+  base >= 2 and zeros >= 0 and n % base.power(zeros) == 0 and n % base.power(zeros + 1) != 0
 }
 
 pub spec fn is_lower(a: Exponent, b: Exponent) -> Bool {

@@ -119,3 +119,43 @@ pub proof fn counts_give_value(terms: [Term], n: Int) {
   numbers.fewer_primes_divide(value, n)
   numbers.fewer_primes_divide(n, value)
 }
+
+// A power of the base divides the number exactly when each of the base's primes has room for it.
+pub proof fn power_divides(terms: [Term], base: [Term], count: Int) {
+  require is_canonical(terms), are_whole(terms), has_prime_bases(terms)
+  require is_canonical(base), are_whole(base), has_prime_bases(base), count >= 0
+
+  spec n = product(terms, 1)
+  spec power = product(base, 1).power(count)
+
+  claim (n % power == 0) == has_room(terms, base, count)
+
+  if n % power == 0 {
+    prove every term in base {
+      count * term.exponent.numerator <= count_in(terms, term.prime)
+    } by {
+      exponent_is_times_dividing(terms, 1, term.prime)
+      exponent_is_times_dividing(base, 1, term.prime)
+      numbers.times_dividing_power(product(base, 1), count, term.prime)
+      numbers.divisor_has_fewer(power, n, term.prime)
+    }
+  }
+
+  if has_room(terms, base, count) {
+    prove every prime in 2..=power {
+      if is_prime(prime) { times_dividing(power, prime) <= times_dividing(n, prime) }
+    } by {
+      exponent_is_times_dividing(terms, 1, prime)
+      exponent_is_times_dividing(base, 1, prime)
+      numbers.times_dividing_power(product(base, 1), count, prime)
+    }
+
+    numbers.fewer_primes_divide(power, n)
+  }
+}
+
+pub spec fn has_room(terms: [Term], base: [Term], count: Int) -> Bool {
+  every term in base {
+    count * term.exponent.numerator <= count_in(terms, term.prime)
+  }
+}
