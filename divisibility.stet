@@ -74,17 +74,43 @@ pub fn Factored.lcm(self, other: Factored) -> Factored {
 
 // Returns how many positive integers divide a whole number.
 pub fn Factored.divisor_count(self) -> Nat fails Problem {
+  spec n = product(@terms, 1)
+
   claim succeeds == @is_whole()
+  claim if succeeds { result.value() == lists.choices(@terms) }
+  claim if succeeds and sinclair_is_right() { result.value() == divisors_up_to(n, n) }
 
   if not @is_whole() { fail :not_whole }
 
   // Each prime offers one more choice than its exponent. Most primes of a factorial share a few
   // exponents, so they're counted together.
   var primes_with = Map<Positive, Size>()
-  for term in @terms { primes_with.get_or_insert(term.exponent.numerator, 0) += 1 }
+  for at, term in @terms {
+    invariant lists.grouped_choices(primes_with.entry_list()) == lists.choices(@terms[..at])
+
+    spec before = primes_with.entry_list()
+    primes_with.get_or_insert(term.exponent.numerator, 0) += 1
+    spec found = map_index(before, term.exponent.numerator)
+    prove lists.grouped_choices(primes_with.entry_list())
+        == lists.grouped_choices(before) * (term.exponent.numerator + 1) by {
+      if found >= 0 {
+        lists.one_more_prime(before, primes_with.entry_list(), found)
+      }
+    }
+  }
+
+  groups = primes_with.entry_list()
   var count = Nat.from_u64(1)
-  for exponent, how_many in primes_with {
-    count = count.mul(Nat.from_u64(u64(exponent) + 1).pow(how_many))
+  for at, group in groups {
+    invariant count.value() == lists.grouped_choices(groups[..at])
+
+    proof powers.same_as_big(group.key + 1, group.value)
+    count = count.mul(Nat.from_u64(u64(group.key) + 1).pow(group.value))
+  }
+
+  prove if sinclair_is_right() { lists.choices(@terms) == divisors_up_to(n, n) } by {
+    lists.bases_are_prime(@terms)
+    lists.choices_are_divisors(@terms)
   }
 
   count

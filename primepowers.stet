@@ -11,7 +11,7 @@ import ./core/expand
 import ./core/exponent as exponents { fits }
 import ./core/factorials
 import ./core/modular { mul_mod, pow_mod }
-import ./core/numbers { factorial_of, product_of_factorials, product_of_run }
+import ./core/numbers { divisors_up_to, factorial_of, product_of_factorials, product_of_run }
 import ./core/order
 import ./core/primes { sinclair_is_right }
 import ./core/proofs/powers

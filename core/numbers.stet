@@ -1,7 +1,7 @@
 // Ordinary arithmetic, for claims to be written in. None of it runs, and it shares nothing with the
 // code that it describes.
 
-part proofs/divisors, proofs/factoring, proofs/legendre, proofs/products
+part proofs/divisor_counts, proofs/divisors, proofs/factoring, proofs/legendre, proofs/products
 
 pub spec fn is_prime(n: Int) -> Bool {
   opaque
@@ -14,6 +14,17 @@ pub spec fn is_prime(n: Int) -> Bool {
 pub spec fn has_no_prime_up_to(n: Int, limit: Int) -> Bool {
   every prime in 2..=limit {
     if is_prime(prime) { n % prime != 0 }
+  }
+}
+
+// How many of the integers from 1 to the limit divide n.
+pub spec fn divisors_up_to(n: Int, limit: Int) -> Int {
+  decreases limit
+
+  if limit <= 0 {
+    0
+  } else {
+    divisors_up_to(n, limit - 1) + if n % limit == 0 { 1 } else { 0 }
   }
 }
 

@@ -5,7 +5,7 @@ import ./numbers { is_prime, product_of, times_dividing }
 import ./primes { Prime, are_probable_primes, is_probable_prime, sinclair_is_right }
 import ./proofs/powers
 
-part proofs/terms, proofs/values
+part proofs/choices, proofs/terms, proofs/values
 
 pub data Term { prime: Prime, exponent: Exponent }
 
