@@ -19,5 +19,16 @@ pub fn Factored.compare(self, other: Factored, max_work: Size = default_max_work
   claim if result == :less { order.is_less(@terms, other.terms) }
   claim if result == :greater { order.is_less(other.terms, @terms) }
 
+  // Past the first pass's two words, no precision is so fine that one product would use up
+  // max_work.
+  claim before bound.Bound.times(_, _, rounding) {
+    spec words = rounding.bits / 64
+    words <= 2 or words * words <= max_work
+  }
+
+  // The finer passes are made by one call of `refine`, whose claims hold it to max_work.
+  claim order.refine.calls.size <= 1
+  claim before order.refine(_, _, limit) { limit == max_work }
+
   order.compare(@terms, other.terms, max_work)
 }

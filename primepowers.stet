@@ -7,6 +7,7 @@ pub module
 must only panic explicitly
 
 import big { Nat }
+import ./core/bound
 import ./core/expand
 import ./core/exponent as exponents { fits }
 import ./core/factorials

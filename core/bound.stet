@@ -40,6 +40,7 @@ pub fn Bound.times(self, other: Bound, rounding: Rounding) -> Bound {
 
 pub fn Bound.pow(self, exponent: Nat, rounding: Rounding) -> Bound {
   claim rounding.direction.holds(result.value(), @value().power(exponent.value()))
+  claim if succeeds { Bound.times.calls.size <= 2 * exponent.bit_length() }
 
   var power = Bound.exactly(1)
   for bit in reverse 0..exponent.bit_length() {
@@ -47,6 +48,8 @@ pub fn Bound.pow(self, exponent: Nat, rounding: Rounding) -> Bound {
       power.value(),
       @value().power(exponent.value() / big.power(2, bit)),
     )
+
+    invariant Bound.times.calls.size <= 2 * (exponent.bit_length() - bit)
 
     spec before = @value().power(exponent.value() / big.power(2, bit + 1))
     proof big.square_and_multiply(@value(), exponent.value(), bit)

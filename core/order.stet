@@ -12,7 +12,7 @@ import ./terms {
   Term, are_integers, exponent_in, has_prime_bases, is_canonical, product, stands_for_ratio,
 }
 
-part proofs/order
+part proofs/order, proofs/work
 
 pub type Comparison = less | equal | greater | undecided
 
@@ -46,21 +46,51 @@ pub fn compare(a: [Term], b: [Term], max_work: Size) -> Comparison {
     product(sides.right, scale),
   )
   places = if has_roots(sides.left) or has_roots(sides.right) { first_places } else { 0 }
-  var precision = Precision { bits: first_bits, places }, work_left = max_work
+  first = Precision { bits: first_bits, places }
+  rough = try_round(sides, first)
+  answer = if rough == :undecided { refine(sides, first, max_work) } else { rough }
+  proof evidence_is_sound(sides, answer, scale)
+  answer
+}
+
+// Makes ever finer rounds after the first, for as long as they fit in max_work.
+fn refine(sides: Sides, first: Precision, max_work: Size) -> Comparison {
+  proved require has_no_negatives(sides.left), has_no_negatives(sides.right)
+  proved require first.places <= first.bits <= 1 << 40
+  claim has_evidence(sides, result)
+
+  // This counts the multiplications that are really made, whatever `work_for` estimates.
+  claim if succeeds { 50 * Bound.times.calls.size <= max_work }
+
+  var precision = first, work_left = max_work
   loop {
     // A finer round than this would cost more than any work limit, so doubling can't overflow.
     invariant precision.places <= precision.bits <= 1 << 40
+    invariant 50 * Bound.times.calls.size <= max_work - work_left
     decreases work_left
 
-    proof rounded_order_is_true(sides.left, sides.right, Int(2).power(precision.places), scale)
-    proof rounded_order_is_true(sides.right, sides.left, Int(2).power(precision.places), scale)
-    if is_surely_less(sides.left, sides.right, precision) { return :less }
-    if is_surely_less(sides.right, sides.left, precision) { return :greater }
     precision = Precision { bits: 2 * precision.bits, places: 2 * precision.places }
     work = work_for(sides, precision)
     if work > work_left { return :undecided }
     work_left -= work
+    answer = try_round(sides, precision)
+    if answer != :undecided { return answer }
   }
+}
+
+// Bounds both sides at one precision, and says undecided if their bounds overlap.
+fn try_round(sides: Sides, precision: Precision) -> Comparison {
+  proved require has_no_negatives(sides.left), has_no_negatives(sides.right)
+  claim has_evidence(sides, result)
+  claim if succeeds {
+    Bound.times.calls.size
+      <= 2 * most_multiplications(sides.left, precision.places)
+        + 2 * most_multiplications(sides.right, precision.places)
+  }
+
+  if is_surely_less(sides.left, sides.right, precision) { return :less }
+  if is_surely_less(sides.right, sides.left, precision) { return :greater }
+  :undecided
 }
 
 // Returns two sides that have the same ratio as a and b.
@@ -105,10 +135,10 @@ fn place(term: Term, edit own_side: List<Term>, edit other_side: List<Term>) {
 
 fn is_surely_less(a: [Term], b: [Term], precision: Precision) -> Bool {
   proved require has_no_negatives(a), has_no_negatives(b)
-  spec unit = Int(2).power(precision.places)
-
-  claim if result {
-    rounded_product(a, unit, :up) < rounded_product(b, unit, :down)
+  claim if result { are_apart(a, b, precision.places) }
+  claim if succeeds {
+    Bound.times.calls.size
+      <= most_multiplications(a, precision.places) + most_multiplications(b, precision.places)
   }
 
   high = enclose(a, precision.places, Rounding { direction: :up, bits: precision.bits })
@@ -126,10 +156,13 @@ fn enclose(side: [Term], places: Size, rounding: Rounding) -> Bound {
   spec direction = rounding.direction
 
   claim direction.holds(result.value(), rounded_product(side, unit, direction))
+  claim if succeeds { Bound.times.calls.size <= most_multiplications(side, places) }
 
   var total = Bound.exactly(1), start = 0
   while start < side.size {
     invariant direction.holds(total.value(), rounded_product(side[..start], unit, direction))
+    invariant starts_run(side, start)
+    invariant Bound.times.calls.size <= most_multiplications(side[..start], places)
     decreases side.size - start
 
     end = end_of_run(side, start)
@@ -146,6 +179,8 @@ fn enclose(side: [Term], places: Size, rounding: Rounding) -> Bound {
       exact.power(exponent.value()),
     )
     proof run_is_one_power(side, start, end, unit, direction)
+    proof run_adds_steps(side, start, end, places)
+    proof rounded_exponent_is_short(exponent, side[start].exponent, places, direction)
     total = total.times(power, rounding)
     start = end
   }
@@ -155,7 +190,7 @@ fn enclose(side: [Term], places: Size, rounding: Rounding) -> Bound {
 
 fn end_of_run(side: [Term], start: Size) -> Size {
   require start < side.size
-  claim start < result <= side.size
+  claim start < result <= side.size and starts_run(side, result)
   claim every at in start..result { side[at].exponent == side[start].exponent }
 
   var end = start + 1
@@ -166,10 +201,16 @@ fn end_of_run(side: [Term], start: Size) -> Size {
 // Bounds the product of the primes alone. As many as fit are first multiplied in one word.
 fn multiply_primes(run: [Term], rounding: Rounding) -> Bound {
   claim rounding.direction.holds(result.value(), prime_product(run))
+  claim if succeeds { Bound.times.calls.size <= max(run.size, 1) }
 
   var total = Bound.exactly(1), word: u64 = 1
   for at, term in run {
     invariant rounding.direction.holds(total.value() * word, prime_product(run[..at]))
+    invariant if at == 0 {
+      word == 1 and Bound.times.calls.size == 0
+    } else {
+      Bound.times.calls.size < at
+    }
 
     if word.checked_mul(u64(term.prime)) is some(fuller) {
       word = fuller
@@ -197,6 +238,7 @@ fn round_exponent(exponent: Exponent, places: Size, direction: Direction) -> Nat
 // Estimates how many words a round multiplies. An estimate that saturates is over any limit.
 fn work_for(sides: Sides, precision: Precision) -> Int {
   claim result >= 1 and (precision.bits <= 1 << 40 or result > 1 << 56)
+  claim result > 1 << 56 or result == round_work(sides, precision)
 
   words = precision.bits / 64
   per_product = words.saturating_mul(words).saturating_add(product_overhead)
@@ -211,10 +253,12 @@ fn work_for(sides: Sides, precision: Precision) -> Int {
 
 // Each bit of a run's exponent takes up to two full products, and finishing a side takes one more.
 fn products_for(side: [Term], places: Size) -> Int {
-  claim result >= 1
+  claim result == min(1 + power_steps(side, places), Int.max_value())
 
   var products = 1
   for at, term in side {
+    invariant products == min(1 + power_steps(side[..at], places), Int.max_value())
+
     if at > 0 and side[at - 1].exponent == term.exponent { continue }
     products = products.saturating_add(2 * (term.exponent.numerator.abs().bit_width() + places))
   }

@@ -84,3 +84,14 @@ test "a number within 10^-87 of 1 is undecided until there's enough work, and ne
   changes.dedup()
   expect changes == [:undecided, truth]
 }
+
+// The first pass can't tell these apart. The next has to bound both sides from above and below,
+// which visits each of 2,262 primes four times.
+test "a pass over many primes counts toward the work limit" {
+  var primes = one()
+  for term in factorial(20_000).terms { primes = primes.mul(from_int(term.prime)) }
+  (low, high) = (primes.root(largest), primes.root(largest - 1))
+  visits = 4 * primes.terms.size
+  expect low.compare(high, max_work: 50 * visits) == :undecided
+  expect low.compare(high, max_work: 200 * visits) == :less
+}

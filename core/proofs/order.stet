@@ -35,6 +35,21 @@ spec fn rounded_product(terms: [Term], unit: Int, direction: Direction) -> Int {
     * last.prime.power(rounded(last.exponent, unit, direction))
 }
 
+// Whether a is below b, even with its exponents rounded up and b's rounded down.
+spec fn are_apart(a: [Term], b: [Term], places: Int) -> Bool {
+  rounded_product(a, Int(2).power(places), :up) < rounded_product(b, Int(2).power(places), :down)
+}
+
+// Whether some precision bears this answer out. A round never finds two sides equal.
+spec fn has_evidence(sides: Sides, answer: Comparison) -> Bool {
+  match answer {
+    :less => any places: Size { are_apart(sides.left, sides.right, places) }
+    :greater => any places: Size { are_apart(sides.right, sides.left, places) }
+    :equal => false
+    :undecided => true
+  }
+}
+
 spec fn prime_product(terms: [Term]) -> Int {
   claim result >= 1
 
@@ -143,6 +158,25 @@ proof fn run_is_one_power(side: [Term], start: Int, end: Int, unit: Int, directi
     power_of_product(prime_product(side[start..end - 1]), side[end - 1].prime, n)
   } else {
     powers.of_one(n)
+  }
+}
+
+proof fn evidence_is_sound(sides: Sides, answer: Comparison, scale: Int) {
+  require scale >= 1, is_side(sides.left, scale), is_side(sides.right, scale)
+  require has_evidence(sides, answer)
+
+  spec left = product(sides.left, scale)
+  spec right = product(sides.right, scale)
+
+  claim if answer == :less { left < right }
+  claim if answer == :greater { right < left }
+
+  prove every places: Size {
+    (not are_apart(sides.left, sides.right, places) or left < right)
+      and (not are_apart(sides.right, sides.left, places) or right < left)
+  } by {
+    rounded_order_is_true(sides.left, sides.right, Int(2).power(places), scale)
+    rounded_order_is_true(sides.right, sides.left, Int(2).power(places), scale)
   }
 }
 

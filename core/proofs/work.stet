@@ -1,0 +1,59 @@
+// Why a comparison keeps to its work limit.
+
+part of order
+
+// What a round is charged. A product of two bounds takes words^2 multiplications, and one of a
+// bound and a prime takes `words`.
+spec fn round_work(sides: Sides, precision: Precision) -> Int {
+  words = precision.bits / 64
+  steps = power_steps(sides.left, precision.places) + power_steps(sides.right, precision.places)
+  primes = sides.left.size + sides.right.size
+  2 * ((steps + 2) * (words * words + 100) + primes * (words + 100))
+}
+
+// The most calls of `Bound.times` that bounding a side once can take.
+spec fn most_multiplications(side: [Term], places: Int) -> Int {
+  2 * side.size + power_steps(side, places)
+}
+
+// The squarings and multiplications that raise each run of a side to its power.
+spec fn power_steps(side: [Term], places: Int) -> Int {
+  claim if places >= 0 { result >= 0 }
+
+  last = side.last() else return 0
+  power_steps(side[..side.size - 1], places)
+    + if starts_run(side, side.size - 1) { 2 * exponent_bits(last.exponent, places) } else { 0 }
+}
+
+spec fn starts_run(side: [Term], at: Int) -> Bool {
+  at <= 0 or at >= side.size or side[at - 1].exponent != side[at].exponent
+}
+
+spec fn exponent_bits(exponent: Exponent, places: Int) -> Int {
+  exponent.numerator.abs().bit_width() + places
+}
+
+proof fn run_adds_steps(side: [Term], start: Int, end: Int, places: Int) {
+  require 0 <= start < end <= side.size, places >= 0, starts_run(side, start)
+  decreases end
+  claim power_steps(side[..end], places)
+    >= power_steps(side[..start], places) + 2 * exponent_bits(side[start].exponent, places)
+
+  if start + 1 < end { run_adds_steps(side, start, end - 1, places) }
+}
+
+proof fn rounded_exponent_is_short(n: Nat, exponent: Exponent, places: Int, direction: Direction) {
+  require exponent.numerator >= 0, places >= 0
+  require n.value() == rounded(exponent, Int(2).power(places), direction)
+  claim n.bit_length() <= exponent_bits(exponent, places)
+
+  spec width = exponent.numerator.bit_width()
+  shift_is_power(width)
+  power_of_sum(2, width, places)
+  prove n.value() <= exponent.numerator * Int(2).power(places)
+  prove n.value() < Int(2).power(width + places)
+  powers.same_as_big(2, n.bit_length() - 1)
+  if n.bit_length() > width + places {
+    power_grows_with_exponent(2, width + places, n.bit_length() - 1)
+  }
+}
