@@ -5,7 +5,7 @@ import ./core/exponent
 import ./core/numbers { factorial_of }
 import ./core/order
 import ./core/primes { sinclair_is_right }
-import ./core/terms { exponent_in, stands_for_ratio }
+import ./core/terms { are_whole, exponent_in, product, stands_for_ratio }
 import ./primepowers { Comparison, Factored, Fraction, binomial, factorial, from_int, from_ratio }
 
 // If every prime has an exponent of the same value in two numbers, their lists are identical.
@@ -43,6 +43,20 @@ pub proof fn whole_means_an_integer(number: Factored, top: Int, bottom: Int) {
 
   terms.bases_are_prime(number.terms)
   terms.whole_when_it_divides(number.terms, top, bottom)
+}
+
+// The multiples of two whole numbers' `lcm` are exactly their common multiples.
+pub proof fn lcm_is_the_least_common_multiple(a: Factored, b: Factored, m: Int) {
+  require sinclair_is_right(), a.is_whole(), b.is_whole(), m >= 1
+  claim if a.lcm(b) returns common {
+    are_whole(common.terms)
+      and (m % product(common.terms, 1) == 0)
+        == (m % product(a.terms, 1) == 0 and m % product(b.terms, 1) == 0)
+  }
+
+  if a.lcm(b) returns common {
+    terms.higher_counts_make_lcm(common.terms, a.terms, b.terms, m)
+  }
 }
 
 pub fn expand_integer(n: Int) -> Int {

@@ -159,3 +159,64 @@ pub spec fn has_room(terms: [Term], base: [Term], count: Int) -> Bool {
     count * term.exponent.numerator <= count_in(terms, term.prime)
   }
 }
+
+// A whole number divides m exactly when m has each of its primes often enough.
+pub proof fn divides_by_counts(terms: [Term], m: Int) {
+  require is_canonical(terms), are_whole(terms), has_prime_bases(terms), m >= 1
+
+  spec n = product(terms, 1)
+
+  claim (m % n == 0) == fits_in(terms, m)
+
+  if m % n == 0 {
+    prove every term in terms { term.exponent.numerator <= times_dividing(m, term.prime) } by {
+      exponent_is_times_dividing(terms, 1, term.prime)
+      numbers.divisor_has_fewer(n, m, term.prime)
+    }
+  }
+
+  if fits_in(terms, m) {
+    prove every prime in 2..=n {
+      if is_prime(prime) { times_dividing(n, prime) <= times_dividing(m, prime) }
+    } by {
+      exponent_is_times_dividing(terms, 1, prime)
+    }
+
+    numbers.fewer_primes_divide(n, m)
+  }
+}
+
+pub spec fn fits_in(terms: [Term], m: Int) -> Bool {
+  every term in terms { term.exponent.numerator <= times_dividing(m, term.prime) }
+}
+
+// Taking the higher exponent of each prime gives the least common multiple.
+pub proof fn higher_counts_make_lcm(common: [Term], a: [Term], b: [Term], m: Int) {
+  require is_canonical(common), is_canonical(a), is_canonical(b), sinclair_is_right(), m >= 1
+  require are_whole(a), are_whole(b)
+  require every prime: Int {
+    exponent_in(common, prime).denominator == 1
+      and count_in(common, prime) == max(count_in(a, prime), count_in(b, prime))
+  }
+
+  claim are_whole(common)
+  claim (m % product(common, 1) == 0) == (m % product(a, 1) == 0 and m % product(b, 1) == 0)
+
+  prove every term in common {
+    term.exponent.denominator == 1 and term.exponent.numerator >= 0
+  } by {
+    prove exponent_in(common, term.prime) == term.exponent
+  }
+
+  bases_are_prime(common)
+  bases_are_prime(a)
+  bases_are_prime(b)
+  divides_by_counts(common, m)
+  divides_by_counts(a, m)
+  divides_by_counts(b, m)
+  prove every term in a { term.exponent.numerator <= count_in(common, term.prime) }
+  prove every term in b { term.exponent.numerator <= count_in(common, term.prime) }
+  prove every term in common {
+    term.exponent.numerator == max(count_in(a, term.prime), count_in(b, term.prime))
+  }
+}
