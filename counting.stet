@@ -78,7 +78,6 @@ pub fn multinomial(sizes: [Int], max_factors: Size = default_max_factors) -> Fac
   prove stands_for_ratio(count.terms, factorial_of(total), product_of_factorials(sizes))
   prove if sinclair_is_right() { are_whole(count.terms) } by {
     numbers.multinomial_is_an_integer(sizes)
-    lists.bases_are_prime(count.terms)
     lists.whole_when_it_divides(count.terms, factorial_of(total), product_of_factorials(sizes))
   }
 

@@ -127,12 +127,10 @@ pub fn Factored.trailing_zeros(self, base: Int = 10) -> Int fails Problem {
   room = needed.map(term => @exponent_of(term.prime).numerator / term.exponent.numerator)
   zeros = room.min() else panic("a base of 2 or more has a prime")
   prove zeros >= 0
-  prove lists.has_room(@terms, needed, zeros)
-  prove not lists.has_room(@terms, needed, zeros + 1)
+
+  // Every prime of the base has room for this many zeros, and one of them has room for no more.
+  prove lists.has_room(@terms, needed, zeros) and not lists.has_room(@terms, needed, zeros + 1)
   prove if sinclair_is_right() { ends_in_zeros(product(@terms, 1), base, zeros) } by {
-    lists.bases_are_prime(@terms)
-    lists.bases_are_prime(needed)
-    lists.power_divides(@terms, needed, zeros)
     lists.power_divides(@terms, needed, zeros + 1)
   }
 

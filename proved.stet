@@ -30,8 +30,6 @@ pub proof fn equal_numbers_have_identical_lists(a: Factored, b: Factored) {
   require not order.is_less(a.terms, b.terms), not order.is_less(b.terms, a.terms)
   claim a == b
 
-  terms.bases_are_prime(a.terms)
-  terms.bases_are_prime(b.terms)
   order.unordered_lists_are_identical(a.terms, b.terms)
 }
 
@@ -41,7 +39,6 @@ pub proof fn whole_means_an_integer(number: Factored, top: Int, bottom: Int) {
   require top >= 1, bottom >= 1, stands_for_ratio(number.terms, top, bottom)
   claim number.is_whole() == (top % bottom == 0)
 
-  terms.bases_are_prime(number.terms)
   terms.whole_when_it_divides(number.terms, top, bottom)
 }
 

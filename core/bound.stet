@@ -49,8 +49,6 @@ pub fn Bound.pow(self, exponent: Nat, rounding: Rounding) -> Bound {
       @value().power(exponent.value() / big.power(2, bit)),
     )
 
-    invariant Bound.times.calls.size <= 2 * (exponent.bit_length() - bit)
-
     spec before = @value().power(exponent.value() / big.power(2, bit + 1))
     proof big.square_and_multiply(@value(), exponent.value(), bit)
     proof powers.same_as_big(@value(), exponent.value() / big.power(2, bit))

@@ -36,7 +36,8 @@ pub fn product(counts: [Count]) -> List<Term> {
   terms.reserve(listed.size)
   for at, prime in listed {
     invariant is_canonical(terms) and (at == listed.size or all_below(terms, listed[at]))
-    invariant are_whole(terms) and has_prime_bases(terms) and all_below(terms, largest + 1)
+
+    // Each prime so far has the exponent that it has in the product.
     invariant agrees_on(terms, listed[..at], product_of_factorials(counts))
 
     var total = multiplicity(largest, prime)
@@ -51,9 +52,7 @@ pub fn product(counts: [Count]) -> List<Term> {
       total = total.checked_add(multiplicity(count, prime)) else panic("the counts' sum fits")
     }
 
-    prove total == rising.sum(each => legendre(each, prime))
     proof numbers.legendre_adds_up(counts, prime)
-    prove total == times_dividing(product_of_factorials(counts), prime)
     terms.push(Term { prime, exponent: Exponent.from_int(total) })
   }
 
@@ -72,7 +71,8 @@ pub fn falling(n: Count, k: Count) -> List<Term> {
   listed = primes_between(2, n)
   for at, prime in listed {
     invariant is_canonical(terms) and (at == listed.size or all_below(terms, listed[at]))
-    invariant are_whole(terms) and has_prime_bases(terms) and all_below(terms, n + 1)
+
+    // Each prime so far has the exponent that it has in the product.
     invariant agrees_on(terms, listed[..at], product_of_run(n - k + 1, k))
 
     count = multiplicity(n, prime) - multiplicity(n - k, prime)
@@ -133,23 +133,18 @@ fn divide_out_primes(edit run: [Positive], first: Positive, limit: Size) -> List
   while low <= limit {
     invariant is_canonical(terms) and all_below(terms, low)
     invariant is_sifted(run, first, min(low - 1, limit))
-    invariant lists.product(terms, 1) * product_of(run) == product_of(old run)
     decreases limit - low
 
     high = min(low + sieve_stride - 1, limit)
     listed = primes_between(low, high)
     proof sieve.gap_has_no_prime(listed, low, high, 0)
-    proof sifting_passes_gap(run, first, low - 1, (listed.first() else high + 1) - 1)
     for at, prime in listed {
       invariant at == listed.size or all_below(terms, listed[at])
       invariant is_sifted(run, first, (listed.get(at) else high + 1) - 1)
       invariant lists.product(terms, 1) * product_of(run) == product_of(old run)
 
       count = divide_out(edit run, first, prime)
-      proof sieve.gap_has_no_prime(listed, low, high, at + 1)
-      proof sifting_passes_gap(run, first, prime, (listed.get(at + 1) else high + 1) - 1)
       if count > 0 {
-        proof lists.product_with_power(terms, prime, count)
         terms.push(Term { prime, exponent: Exponent.from_int(count) })
       }
     }
@@ -167,16 +162,13 @@ fn divide_out(edit run: [Positive], first: Positive, prime: Prime) -> Count {
   claim prime.power(result) * product_of(run) == product_of(old run)
 
   var count = 0, at = (-first).floor_mod(prime)
-  proof only_multiples_have_it(run, first, prime, at)
   while at < run.size {
-    invariant at >= 0 and (first + at) % prime == 0 and is_sifted(run, first, prime - 1)
     invariant every done, rest in run { done >= at or rest % prime != 0 }
+
+    // Whatever leaves the run is counted.
     invariant prime.power(count) * product_of(run) == product_of(old run)
 
     while run[at] % prime == 0 {
-      invariant is_sifted(run, first, prime - 1)
-      invariant every done, rest in run { done >= at or rest % prime != 0 }
-      invariant prime.power(count) * product_of(run) == product_of(old run)
       decreases run[at]
 
       proof numbers.dividing_one_factor(run, at, prime)
@@ -198,7 +190,6 @@ fn multiplicity(n: Count, prime: Prime) -> Count {
 
   var total = 0, rest = n
   while rest >= prime {
-    invariant total + legendre(rest, prime) == legendre(n, prime)
     decreases rest
 
     rest /= prime

@@ -257,8 +257,6 @@ fn products_for(side: [Term], places: Size) -> Int {
 
   var products = 1
   for at, term in side {
-    invariant products == min(1 + power_steps(side[..at], places), Int.max_value())
-
     if at > 0 and side[at - 1].exponent == term.exponent { continue }
     products = products.saturating_add(2 * (term.exponent.numerator.abs().bit_width() + places))
   }

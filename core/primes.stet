@@ -4,7 +4,7 @@ import ./exponent { Positive }
 import ./modular { mul_mod, pow_mod }
 import ./numbers { has_no_prime_up_to, is_prime, product_of, times_dividing }
 import ./proofs/powers
-import ./sieve { are_primes_between, are_rising, primes_between }
+import ./sieve { primes_between }
 
 part proofs/primes
 
@@ -25,10 +25,8 @@ pub fn add_factors(edit factors: List<Prime>, n: Positive) {
   claim product_of(factors) == product_of(old factors) * n
   claim if are_probable_primes(old factors) { are_probable_primes(factors) }
 
-  prove are_rising(trial_primes) and are_primes_between(trial_primes, 2, trial_limit - 1)
   var rest = n
   for at, prime in trial_primes {
-    invariant if are_probable_primes(old factors) { are_probable_primes(factors) }
     invariant has_no_prime_up_to(rest, (trial_primes.get(at) else trial_limit) - 1)
     invariant product_of(factors) * rest == product_of(old factors) * n
 
@@ -44,12 +42,8 @@ pub fn add_factors(edit factors: List<Prime>, n: Positive) {
     while rest % prime == 0 {
       invariant product_of(factors) * rest == product_of(old factors) * n
       invariant if are_probable_primes(old factors) { are_probable_primes(factors) }
-      invariant has_no_prime_up_to(rest, prime - 1)
       decreases rest
 
-      proof numbers.quotient_divides(rest, prime)
-      proof numbers.divisor_has_no_more_primes(rest, rest / prime, prime - 1)
-      proof numbers.product_with(factors, prime)
       factors.push(prime)
       rest /= prime
     }
@@ -70,20 +64,12 @@ fn add_large_factors(edit factors: List<Prime>, n: Positive) {
     if not is_prime(n) { numbers.unsifted_is_prime(n, trial_limit - 1) }
   }
 
-  prove is_prime(2)
   if n < trial_limit * trial_limit or passes_miller_rabin(u64(n)) {
     factors.push(n)
     return
   }
 
   divisor = proper_divisor(n)
-  prove not is_prime(n) by {
-    if is_prime(n) { numbers.prime_has_no_divisor(n, divisor) }
-  }
-
-  proof numbers.quotient_divides(n, divisor)
-  proof numbers.divisor_has_no_more_primes(n, divisor, trial_limit - 1)
-  proof numbers.divisor_has_no_more_primes(n, n / divisor, trial_limit - 1)
   add_large_factors(edit factors, divisor)
   add_large_factors(edit factors, n / divisor)
 }
@@ -105,7 +91,6 @@ fn passes_witness(n: u64, witness: u64) -> Bool {
   twos = (n - 1).trailing_zeros()
   odd = (n - 1) >> twos
   proof shift_is_power(twos)
-  prove n - 1 == odd * (1 << twos) and odd % 2 == 1
   proof numbers.times_dividing_is(odd, 2, twos)
   prove twos == times_dividing(n - 1, 2) and odd == (n - 1) / Int(2).power(twos)
   var power = pow_mod(witness, odd, n)

@@ -25,8 +25,6 @@ pub fn primes_between(low: Prime, high: Int) -> List<Prime> {
   var start = low / 2, flags = List<u8>()
   while start < end {
     invariant start >= low / 2 and are_rising(found)
-    invariant every prime in found { low <= prime <= high and prime <= 2 * start }
-    invariant are_primes_between(found, low, min(2 * start, high))
     decreases end - start
 
     size = min(block_size, end - start)
@@ -45,7 +43,6 @@ pub fn primes_between(low: Prime, high: Int) -> List<Prime> {
     }
 
     for at in 0..size {
-      invariant every prime in found { low <= prime <= high and prime <= 2 * (start + at) }
       invariant are_primes_between(found, low, min(2 * (start + at), high))
 
       if flags[at] == 1 { found.push(2 * (start + at) + 1) }
@@ -68,7 +65,7 @@ fn cross_out(edit flags: [u8], start: Int, prime: Prime) {
   var at = if square_at >= 0 { square_at } else { square_at.floor_mod(prime) }
   proof first_crossing(start, prime)
   while at < flags.size {
-    invariant at >= 0 and is_crossed(start + at, prime)
+    // The multiples before this one are crossed out, and nothing else has changed.
     invariant every i, flag in flags {
       flag == if i < at and is_crossed(start + i, prime) { 0 } else { (old flags)[i] }
     }

@@ -25,14 +25,12 @@ pub fn tally(take primes: List<Prime>) -> List<Term> {
   proof numbers.order_is_ignored(primes, old primes)
   var terms = List<Term>(), start = 0
   for at, prime in primes {
-    invariant 0 <= start <= at and is_canonical(terms)
     invariant at == primes.size or all_below(terms, primes[at])
     invariant start == at or at < primes.size and every i in start..at { primes[i] == primes[at] }
     invariant stands_for(terms, product_of(primes[..start]))
 
     if primes.get(at + 1) == prime { continue }
     proof numbers.repeats_make_a_power(primes, start, at + 1, prime)
-    proof product_with_power(terms, prime, at + 1 - start)
     terms.push(Term { prime, exponent: Exponent.from_int(at + 1 - start) })
     start = at + 1
   }

@@ -37,9 +37,5 @@ pub proof fn one_more_prime(
   claim grouped_choices(after) == grouped_choices(before) * (before[at].key + 1)
 
   spec last = before.size - 1
-  if at < last {
-    one_more_prime(before[..last], after[..last], at)
-  } else {
-    prove before[..last] == after[..last]
-  }
+  if at < last { one_more_prime(before[..last], after[..last], at) }
 }

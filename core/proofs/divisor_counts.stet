@@ -11,11 +11,8 @@ proof fn prime_cancels(divisor: Int, n: Int, prime: Int, count: Int) {
   if count > 0 {
     spec smaller = n * prime.power(count - 1)
     spec times = n * prime.power(count) / divisor
-    prove divisor * times == prime * smaller
-    multiple_is_divisible(prime, smaller)
     prime_divides_a_factor(prime, divisor, times)
     prove smaller == divisor * (times / prime)
-    multiple_is_divisible(divisor, times / prime)
     prime_cancels(divisor, n, prime, count - 1)
   }
 }
@@ -23,8 +20,6 @@ proof fn prime_cancels(divisor: Int, n: Int, prime: Int, count: Int) {
 proof fn factor_cancels(a: Int, b: Int, factor: Int) {
   require a >= 0, b >= 1, factor >= 1
   claim a * factor % (b * factor) == a % b * factor
-
-  division_is_unique(a * factor, b * factor, a / b, a % b * factor)
 }
 
 // A divisor of n * prime^count either divides n, or is the prime times a divisor of the rest.
@@ -42,15 +37,10 @@ proof fn divisors_split(n: Int, prime: Int, count: Int, limit: Int) {
     divisors_split(n, prime, count, limit - 1)
     if limit % prime == 0 {
       division_is_unique(limit - 1, prime, limit / prime - 1, prime - 1)
-      if n % limit == 0 { divides_through(prime, limit, n) }
       factor_cancels(rest, limit / prime, prime)
-      prove whole == rest * prime and limit == limit / prime * prime
-      prove (whole % limit == 0) == (rest % (limit / prime) == 0)
     } else {
       division_is_unique(limit - 1, prime, limit / prime, limit % prime - 1)
       if whole % limit == 0 { prime_cancels(limit, n, prime, count) }
-      multiple_is_divisible(n, prime.power(count))
-      if n % limit == 0 { divides_through(limit, n, whole) }
     }
   }
 }

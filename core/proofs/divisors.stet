@@ -11,8 +11,6 @@ pub proof fn multiple_is_divisible(divisor: Int, times: Int) {
 pub proof fn divides_through(small: Int, middle: Int, large: Int) {
   require small >= 1, middle >= 1, large >= 0, middle % small == 0, large % middle == 0
   claim large % small == 0
-
-  multiple_is_divisible(small, middle / small * (large / middle))
 }
 
 // The least divisor of n from `from` on.
@@ -41,14 +39,8 @@ pub proof fn has_a_prime_factor(n: Int) {
   claim 2 <= prime <= n and is_prime(prime) and n % prime == 0
   claim is_prime(n) or prime * prime <= n
 
-  prove every divisor in 2..prime { prime % divisor != 0 } by {
-    if prime % divisor == 0 { divides_through(divisor, prime, n) }
-  }
-
   if prime < n {
     spec other = n / prime
-    prove other >= 2 and n == other * prime
-    multiple_is_divisible(other, prime)
     least_divisor_is_least(n, other)
   }
 }
@@ -63,19 +55,11 @@ pub proof fn unsifted_is_prime(n: Int, limit: Int) {
 pub proof fn divisor_has_no_more_primes(n: Int, divisor: Int, limit: Int) {
   require n >= 1, divisor >= 1, n % divisor == 0, has_no_prime_up_to(n, limit)
   claim has_no_prime_up_to(divisor, limit)
-
-  prove every prime in 2..=limit {
-    if is_prime(prime) { divisor % prime != 0 }
-  } by {
-    if divisor % prime == 0 { divides_through(prime, divisor, n) }
-  }
 }
 
 pub proof fn quotient_divides(n: Int, divisor: Int) {
   require n >= 1, divisor >= 1, n % divisor == 0
   claim n / divisor >= 1 and n % (n / divisor) == 0
-
-  multiple_is_divisible(n / divisor, divisor)
 }
 
 pub proof fn prime_has_no_divisor(prime: Int, divisor: Int) {
@@ -88,8 +72,5 @@ pub proof fn times_dividing_is(rest: Int, divisor: Int, count: Int) {
   decreases count
   claim times_dividing(rest * divisor.power(count), divisor) == count
 
-  if count > 0 {
-    times_dividing_is(rest, divisor, count - 1)
-    multiple_is_divisible(divisor, rest * divisor.power(count - 1))
-  }
+  if count > 0 { times_dividing_is(rest, divisor, count - 1) }
 }

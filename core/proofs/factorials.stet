@@ -15,10 +15,6 @@ spec fn is_sifted(run: [Positive], first: Int, limit: Int) -> Bool {
 proof fn dividing_keeps_leftover(rest: Int, n: Int, prime: Int) {
   require n >= 1, prime >= 2, is_leftover(rest, n, prime - 1), rest % prime == 0
   claim is_leftover(rest / prime, n, prime - 1)
-
-  numbers.quotient_divides(rest, prime)
-  numbers.divides_through(rest / prime, rest, n)
-  numbers.divisor_has_no_more_primes(rest, rest / prime, prime - 1)
 }
 
 // The leftovers between two multiples of a prime have nothing to give up.
@@ -29,20 +25,6 @@ proof fn only_multiples_have_it(run: [Positive], first: Int, prime: Int, multipl
   claim every at, rest in run {
     if at != multiple_at and multiple_at - prime < at < multiple_at + prime { rest % prime != 0 }
   }
-
-  prove every at, rest in run {
-    if at != multiple_at and multiple_at - prime < at < multiple_at + prime { rest % prime != 0 }
-  } by {
-    if rest % prime == 0 {
-      numbers.divides_through(prime, rest, first + at)
-      prove at - multiple_at == ((first + at) / prime - (first + multiple_at) / prime) * prime
-    }
-  }
-}
-
-proof fn sifting_passes_gap(run: [Positive], first: Int, done: Int, limit: Int) {
-  require is_sifted(run, first, done), every n in done + 1..limit + 1 { not is_prime(n) }
-  claim is_sifted(run, first, limit)
 }
 
 // Whether each of these primes has the exponent in the list that it has in n.

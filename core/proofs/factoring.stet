@@ -8,15 +8,9 @@ pub proof fn prime_divides_a_factor(prime: Int, a: Int, b: Int) {
   decreases a
   claim a % prime == 0 or b % prime == 0
 
-  spec times = a * b / prime
   if a >= prime {
-    prove a % prime * b == prime * (times - a / prime * b)
-    multiple_is_divisible(prime, times - a / prime * b)
     prime_divides_a_factor(prime, a % prime, b)
   } else if a >= 2 {
-    prime_has_no_divisor(prime, a)
-    prove prime % a * b == prime * (b - prime / a * times)
-    multiple_is_divisible(prime, b - prime / a * times)
     prime_divides_a_factor(prime, prime % a, b)
   }
 }
@@ -28,11 +22,9 @@ pub proof fn times_dividing_product(a: Int, b: Int, prime: Int) {
 
   if a % prime == 0 {
     prove a * b == prime * (a / prime * b)
-    multiple_is_divisible(prime, a / prime * b)
     times_dividing_product(a / prime, b, prime)
   } else if b % prime == 0 {
     prove a * b == prime * (a * (b / prime))
-    multiple_is_divisible(prime, a * (b / prime))
     times_dividing_product(a, b / prime, prime)
   } else if a * b % prime == 0 {
     prime_divides_a_factor(prime, a, b)
@@ -53,8 +45,6 @@ pub proof fn times_dividing_power(base: Int, count: Int, prime: Int) {
 pub proof fn times_dividing_prime(other: Int, prime: Int) {
   require is_prime(other), is_prime(prime)
   claim times_dividing(other, prime) == if other == prime { 1 } else { 0 }
-
-  prime_has_no_divisor(other, prime)
 }
 
 pub spec fn has_fewer_primes(a: Int, b: Int) -> Bool {
@@ -71,14 +61,9 @@ pub proof fn fewer_primes_divide(a: Int, b: Int) {
   if a > 1 {
     spec least = least_prime(a)
     has_a_prime_factor(a)
-    prove times_dividing(a, least) >= 1
     prove b % least == 0
     spec rest_of_a = a / least
     spec rest_of_b = b / least
-    prove a == rest_of_a * least
-      and b == rest_of_b * least
-      and 1 <= rest_of_a < a
-      and rest_of_b >= 1
     prove every prime in 2..=rest_of_a {
       if is_prime(prime) {
         times_dividing(rest_of_a, prime) <= times_dividing(rest_of_b, prime)
@@ -89,16 +74,12 @@ pub proof fn fewer_primes_divide(a: Int, b: Int) {
     }
 
     fewer_primes_divide(rest_of_a, rest_of_b)
-    prove b == a * (rest_of_b / rest_of_a)
-    multiple_is_divisible(a, rest_of_b / rest_of_a)
   }
 }
 
 pub proof fn divisor_has_fewer(a: Int, b: Int, prime: Int) {
   require a >= 1, b >= 1, b % a == 0, is_prime(prime)
   claim times_dividing(a, prime) <= times_dividing(b, prime)
-
-  prove b == a * (b / a) and b / a >= 1
 
   times_dividing_product(a, b / a, prime)
 }

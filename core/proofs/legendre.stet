@@ -15,12 +15,7 @@ proof fn legendre_step(n: Int, prime: Int) {
   decreases n
   claim legendre(n, prime) == legendre(n - 1, prime) + times_dividing(n, prime)
 
-  if n % prime == 0 {
-    division_is_unique(n - 1, prime, n / prime - 1, prime - 1)
-    legendre_step(n / prime, prime)
-  } else {
-    division_is_unique(n - 1, prime, n / prime, n % prime - 1)
-  }
+  if n % prime == 0 { legendre_step(n / prime, prime) }
 }
 
 pub proof fn legendre_is_right(n: Int, prime: Int) {
@@ -56,7 +51,6 @@ pub proof fn legendre_of_run(n: Int, k: Int, prime: Int) {
   run_completes_factorial(n - k + 1, k)
   times_dividing_product(factorial_of(n - k), product_of_run(n - k + 1, k), prime)
   legendre_is_right(n, prime)
-  legendre_is_right(n - k, prime)
 }
 
 pub proof fn small_counts_add_nothing(counts: [Int], prime: Int) {
@@ -69,10 +63,7 @@ proof fn sum_has_more(a: Int, b: Int, total: Int, prime: Int) {
   decreases total
   claim legendre(a, prime) + legendre(b, prime) <= legendre(total, prime)
 
-  if total >= prime {
-    prove a / prime + b / prime <= total / prime
-    sum_has_more(a / prime, b / prime, total / prime, prime)
-  }
+  if total >= prime { sum_has_more(a / prime, b / prime, total / prime, prime) }
 }
 
 proof fn total_has_more(counts: [Int], prime: Int) {

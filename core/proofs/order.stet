@@ -67,7 +67,6 @@ pub proof fn fractions_cross_multiply(x: [Term], a: Int, b: Int, y: [Term], c: I
   claim is_less(x, y) == (a * d < c * b)
 
   integers_need_no_scale(x)
-  integers_need_no_scale(y)
   ratios_give_order(product(x, 1) * product(y, -1), product(y, 1) * product(x, -1), a * d, c * b)
 }
 
@@ -176,7 +175,6 @@ proof fn evidence_is_sound(sides: Sides, answer: Comparison, scale: Int) {
       and (not are_apart(sides.right, sides.left, places) or right < left)
   } by {
     rounded_order_is_true(sides.left, sides.right, Int(2).power(places), scale)
-    rounded_order_is_true(sides.right, sides.left, Int(2).power(places), scale)
   }
 }
 

@@ -10,12 +10,7 @@ proof fn product_without(factors: [Int], at: Int) {
   require 0 <= at < factors.size
   claim product_of(factors) == product_of(factors.without(at)) * factors[at]
 
-  if at < factors.size - 1 {
-    product_without(factors[..factors.size - 1], at)
-    prove factors.without(at)
-      == factors[..factors.size - 1].without(at) + [factors[factors.size - 1]]
-    product_with(factors[..factors.size - 1].without(at), factors[factors.size - 1])
-  }
+  if at < factors.size - 1 { product_without(factors[..factors.size - 1], at) }
 }
 
 pub proof fn order_is_ignored(a: [Int], b: [Int]) {
@@ -43,10 +38,6 @@ pub proof fn dividing_one_factor(factors: [Int], at: Int, divisor: Int) {
   spec divided = factors.with_item_at(at, factors[at] / divisor)
 
   claim product_of(divided) * divisor == product_of(factors)
-
-  product_without(factors, at)
-  product_without(divided, at)
-  prove divided.without(at) == factors.without(at)
 }
 
 pub proof fn consecutive_make_a_run(factors: [Int], first: Int) {
@@ -73,6 +64,5 @@ pub proof fn order_of_counts_is_ignored(a: [Int], b: [Int]) {
   claim product_of_factorials(a) == product_of_factorials(b)
 
   factorials_are_factors(a)
-  factorials_are_factors(b)
   order_is_ignored(a.map(count => factorial_of(count)), b.map(count => factorial_of(count)))
 }

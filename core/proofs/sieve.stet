@@ -23,7 +23,6 @@ proof fn crossings_are_apart(position: Int, sifter: Int) {
     spec other_times = (2 * other + 1) / sifter
     if is_crossed(other, sifter) {
       prove 2 * (other - position) == (other_times - times) * sifter
-      prove -1 <= other_times - times <= 1
     }
   }
 }
@@ -36,12 +35,6 @@ proof fn first_crossing(start: Int, sifter: Int) {
 
   claim at >= 0 and is_crossed(start + at, sifter)
   claim every before in 0..at { not is_crossed(start + before, sifter) }
-
-  prove sifter * sifter % 2 == 1
-  spec steps = (at - square_at) / sifter
-  prove steps >= 0 and at == square_at + steps * sifter
-  numbers.multiple_is_divisible(sifter, sifter + 2 * steps)
-  crossings_are_apart(start + at, sifter)
 }
 
 proof fn survivors_are_prime(position: Int, sifters: [Prime], root: Int) {
@@ -52,10 +45,7 @@ proof fn survivors_are_prime(position: Int, sifters: [Prime], root: Int) {
   spec n = 2 * position + 1
   spec least = numbers.least_prime(n)
   numbers.has_a_prime_factor(n)
-  if not is_prime(n) {
-    prove 3 <= least <= root
-    prove sifters.has(least) and is_crossed(position, least)
-  }
+  if not is_prime(n) { prove 3 <= least <= root }
 }
 
 // There's no prime in the gap before listed[at], or after the last one if `at` is the list's size.

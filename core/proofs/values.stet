@@ -53,8 +53,6 @@ pub proof fn whole_when_it_divides(terms: [Term], top: Int, bottom: Int) {
       numbers.divisor_has_fewer(bottom, top, term.prime)
     }
   }
-
-  numbers.multiple_is_divisible(bottom, product(terms, 1))
 }
 
 // The last condition says that a^scale and b^scale are the same fraction.
@@ -66,9 +64,7 @@ pub proof fn same_value_has_same_exponent(a: [Term], b: [Term], scale: Int, prim
   claim exponent_in(a, prime) == exponent_in(b, prime)
 
   if is_prime(prime) {
-    exponent_is_times_dividing(a, scale, prime)
     exponent_is_times_dividing(a, -scale, prime)
-    exponent_is_times_dividing(b, scale, prime)
     exponent_is_times_dividing(b, -scale, prime)
     numbers.times_dividing_product(product(a, scale), product(b, -scale), prime)
     numbers.times_dividing_product(product(b, scale), product(a, -scale), prime)
@@ -96,7 +92,6 @@ proof fn scaling_keeps_apart(a: Exponent, b: Exponent, scale: Int) {
 
   scaling_is_exact(a, scale)
   scaling_is_exact(b, scale)
-  prove a.numerator * b.denominator * scale == b.numerator * a.denominator * scale
   exponents.has_one_form(a, b)
 }
 
@@ -178,8 +173,6 @@ pub proof fn divides_by_counts(terms: [Term], m: Int) {
   if fits_in(terms, m) {
     prove every prime in 2..=n {
       if is_prime(prime) { times_dividing(n, prime) <= times_dividing(m, prime) }
-    } by {
-      exponent_is_times_dividing(terms, 1, prime)
     }
 
     numbers.fewer_primes_divide(n, m)
@@ -208,9 +201,6 @@ pub proof fn higher_counts_make_lcm(common: [Term], a: [Term], b: [Term], m: Int
     prove exponent_in(common, term.prime) == term.exponent
   }
 
-  bases_are_prime(common)
-  bases_are_prime(a)
-  bases_are_prime(b)
   divides_by_counts(common, m)
   divides_by_counts(a, m)
   divides_by_counts(b, m)

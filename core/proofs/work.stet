@@ -50,8 +50,6 @@ proof fn rounded_exponent_is_short(n: Nat, exponent: Exponent, places: Int, dire
   spec width = exponent.numerator.bit_width()
   shift_is_power(width)
   power_of_sum(2, width, places)
-  prove n.value() <= exponent.numerator * Int(2).power(places)
-  prove n.value() < Int(2).power(width + places)
   powers.same_as_big(2, n.bit_length() - 1)
   if n.bit_length() > width + places {
     power_grows_with_exponent(2, width + places, n.bit_length() - 1)
