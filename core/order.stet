@@ -238,7 +238,7 @@ fn round_exponent(exponent: Exponent, places: Size, direction: Direction) -> Nat
 // Estimates how many words a round multiplies. An estimate that saturates is over any limit.
 fn work_for(sides: Sides, precision: Precision) -> Int {
   claim result >= 1 and (precision.bits <= 1 << 40 or result > 1 << 56)
-  claim result > 1 << 56 or result == round_work(sides, precision)
+  claim result == min(round_work(sides, precision), Int.max_value())
 
   words = precision.bits / 64
   per_product = words.saturating_mul(words).saturating_add(product_overhead)
