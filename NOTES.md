@@ -19,6 +19,8 @@
 5. A factorial, a multinomial, a divisor count, a common multiple, a count of trailing zeros or a
    remainder is what I'd get by multiplying everything out.
 6. A number is expanded only when I ask, and then I get its exact value or a refusal.
+7. A number that I make from an integer or a ratio has the value that I gave.
+8. A comparison keeps to the work limit that I set, apart from its first rough pass.
 
 ## Other rules
 - `permutations(n, k)` is refused if k is more than n, as `binomial` is.

@@ -57,28 +57,52 @@ are options that you can raise, as in `factorial(n, max_factors: 1_000_000_000)`
 | `max_work` | 10^9 | The word multiplications, roughly, that a comparison may spend after its first pass | That pass takes 0.5 s for 100,000,000!, and orders all but very close numbers |
 
 ## What's proved
-- **One form.** Every list has rising bases, no exponent of 0, and exponents in lowest terms. Two
-  numbers that give each base an exponent of the same value have identical lists. That the bases are
-  prime, which equal numbers also need, is only tested.
-- **Exact arithmetic.** A product, quotient, power, root, reciprocal, `gcd` or `lcm` gives every
-  prime exactly the exponent that it should have. `mul`, `div` and `pow` fail only if some exponent
-  doesn't fit in lowest terms, or a power's denominator isn't positive.
-- **Kinds of number.** A number is called whole, rational, a given power or a perfect power exactly
-  when its exponents say so.
-- **No guesses.** If a comparison says less or greater, that's true, and it says equal exactly when
-  the lists are identical. That it does decide, given enough work, is only tested, and so is its
-  keeping to the work limit.
-- **Expansions and remainders** are exactly those of the product of the listed powers. An expansion
-  is refused only if the number is the wrong kind or too long.
-- **No arithmetic overflows, and no index is out of range,** apart from two counters that would have
-  to reach 2^63. A few assumptions, such as that a composite number can be split, are checked as the
-  code runs, and would panic.
+One fact is taken from the literature: Sinclair found by a search that no composite number below
+2^64 passes the Miller-Rabin test for his seven witnesses. The code is proved to run exactly that
+test. What's marked † relies on his result, and has `sinclair_is_right()` as a condition.
 
-The proofs rely on the claims of Stet's `big` package.
+- **One form.** Every list has rising bases, no exponent of 0, and exponents in lowest terms. Every
+  base is prime†, and so equal numbers have identical lists†, whether they're integers, fractions or
+  roots.
+- **The numbers that you pass in.** The terms of `from_int` and `from_ratio` multiply back to what
+  was given. They're refused only for an argument below 1.
+- **Counts.** The terms of a factorial, permutation, binomial or multinomial multiply out to its
+  value. The first two are whole, and so are the other two†. A count is refused exactly when an
+  argument is negative, k is more than n, the groups add up to 2^63 or more, or it has more factors
+  than `max_factors`.
+- **Exact arithmetic.** A product, quotient, power, root, reciprocal, `gcd` or `lcm` gives every
+  prime exactly the exponent that it should have. `mul`, `div`, `pow` and `root` fail only if some
+  exponent doesn't fit in lowest terms, or a denominator or a degree isn't positive. A product or
+  quotient of fractions multiplies out to the right fraction, and the `lcm` of whole numbers is
+  their least common multiple†.
+- **Kinds of number.** A number is called whole, rational, a given power or a perfect power exactly
+  when its exponents say so. A fraction is called whole exactly when it's an integer†.
+- **No guesses.** If a comparison says less or greater, that's true of the numbers, and it says
+  equal exactly when the lists are identical.
+- **The work limit.** After its first pass, a comparison makes at most `max_work` / 50
+  multiplications of big numbers, each rounded to no more words than the square root of `max_work`.
+  That bounds their number and their size separately. The total of words multiplied is only
+  estimated.
+- **Expansions and remainders** are exactly those of the number. An expansion is refused only if the
+  number is the wrong kind or too long.
+- **Divisor counts† and trailing zeros†** are those of the expanded number.
+- **No arithmetic overflows, and no index is out of range,** apart from two counters that would have
+  to reach 2^63.
+
+These are about calls that return. A few assumptions, such as that a number which fails the
+Miller-Rabin test can be split, are checked as the code runs, and would panic. The proofs also rely
+on the claims of Stet's `big` package.
+
+core/numbers.stet has the arithmetic that the claims are written in, and proved.stet has the laws
+that join several calls.
 
 ## What's only tested
-- Splitting an integer into primes, against trial division and on known pseudoprimes. The primality
-  test is Miller-Rabin, with witnesses that are known to leave no error below 2^64.
-- Factorials, permutations, binomials and multinomials, against multiplying out and Pascal's
-  triangle, and at large sizes against known identities.
-- Divisor counts, trailing zeros and printing.
+- That Sinclair's witnesses are enough: against trial division, on known pseudoprimes, and on seven
+  composite numbers that each pass all but one witness.
+- That factoring finishes, and doesn't panic.
+- That a comparison does decide, given enough work.
+- That `to_fraction` gives lowest terms, and that `gcd` is the greatest common divisor of the
+  expanded numbers.
+- Which `Problem` a refusal gives, and printing.
+
+The times and sizes under Limits were measured by hand.

@@ -8,7 +8,7 @@ import ./sieve { primes_between }
 
 part proofs/primes
 
-// The type only gives the range. That a value is prime is up to the code that makes it.
+// The type only gives the range. That a value is prime is claimed by the code that makes it.
 pub type Prime = Int where it >= 2
 
 const trial_limit = 256
