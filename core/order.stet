@@ -35,6 +35,9 @@ pub fn compare(a: [Term], b: [Term], max_work: Size) -> Comparison {
   claim (result == :equal) == (a == b)
   claim if result == :less { is_less(a, b) }
   claim if result == :greater { is_less(b, a) }
+  claim if succeeds and cancel(a, b) returns sides {
+    50 * (Bound.times.calls.size - first_round_multiplications(sides)) <= max_work
+  }
 
   if a == b { return :equal }
   sides = cancel(a, b)
@@ -212,6 +215,14 @@ fn multiply_primes(run: [Term], rounding: Rounding) -> Bound {
       Bound.times.calls.size < at
     }
 
+    // The next prime scales the estimate and the exact product alike.
+    proof bound.products_hold(
+      rounding.direction,
+      total.value() * word,
+      prime_product(run[..at]),
+      term.prime,
+      term.prime,
+    )
     if word.checked_mul(u64(term.prime)) is some(fuller) {
       word = fuller
     } else {

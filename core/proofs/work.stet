@@ -11,6 +11,12 @@ spec fn round_work(sides: Sides, precision: Precision) -> Int {
   2 * ((steps + 2) * (words * words + 100) + primes * (words + 100))
 }
 
+// The first round is allowed this many calls of `Bound.times`, outside the work limit.
+spec fn first_round_multiplications(sides: Sides) -> Int {
+  places = if has_roots(sides.left) or has_roots(sides.right) { first_places } else { 0 }
+  2 * most_multiplications(sides.left, places) + 2 * most_multiplications(sides.right, places)
+}
+
 // The most calls of `Bound.times` that bounding a side once can take.
 spec fn most_multiplications(side: [Term], places: Int) -> Int {
   2 * side.size + power_steps(side, places)
