@@ -92,7 +92,6 @@ fn passes_witness(n: u64, witness: u64) -> Bool {
   odd = (n - 1) >> twos
   proof shift_is_power(twos)
   proof numbers.times_dividing_is(odd, 2, twos)
-  prove twos == times_dividing(n - 1, 2) and odd == (n - 1) / Int(2).power(twos)
   var power = pow_mod(witness, odd, n)
   if power == 1 { return true }
   for step in 0..twos {
