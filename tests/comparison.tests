@@ -95,3 +95,15 @@ test "a pass over many primes counts toward the work limit" {
   expect low.compare(high, max_work: 50 * visits) == :undecided
   expect low.compare(high, max_work: 200 * visits) == :less
 }
+
+// These are as close as the last test's numbers, and have just one more exponent on each side.
+test "primes that take turns at two exponents need no more work" {
+  var primes = one()
+  for at, term in factorial(20_000).terms {
+    primes = primes.mul(from_int(term.prime).pow(1 + at % 2))
+  }
+
+  (low, high) = (primes.root(largest), primes.root(largest - 1))
+  visits = 4 * primes.terms.size
+  expect low.compare(high, max_work: 200 * visits) == :less
+}
