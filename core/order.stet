@@ -25,7 +25,9 @@ const first_places = 64
 const product_overhead = 100
 
 // Two products with positive exponents. In each, the primes needn't be in order.
-data Sides { left: List<Term>, right: List<Term> }
+type Sides { left: List<Term>, right: List<Term> }
+  // A round takes a power for each run, so this makes it pay just once for each exponent.
+  claim has_one_run_per_exponent(@left) and has_one_run_per_exponent(@right)
 
 // Products keep `bits` bits, and exponents keep `places` binary places. Rounding the exponents
 // keeps the work small even if their least common denominator is enormous.

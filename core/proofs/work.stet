@@ -35,6 +35,14 @@ spec fn starts_run(side: [Term], at: Int) -> Bool {
   at <= 0 or at >= side.size or side[at - 1].exponent != side[at].exponent
 }
 
+spec fn has_one_run_per_exponent(side: [Term]) -> Bool {
+  every at in 0..side.size {
+    if starts_run(side, at) {
+      every earlier in 0..at { side[earlier].exponent != side[at].exponent }
+    }
+  }
+}
+
 spec fn exponent_bits(exponent: Exponent, places: Int) -> Int {
   exponent.numerator.abs().bit_width() + places
 }
