@@ -7,6 +7,7 @@
 import big { Nat }
 import ./bound { Bound, Direction, Rounding }
 import ./exponent { Exponent }
+import ./numbers
 import ./proofs/powers
 import ./terms {
   Term, are_integers, exponent_in, has_prime_bases, is_canonical, product, stands_for_ratio,
@@ -127,7 +128,20 @@ fn cancel(a: [Term], b: [Term]) -> Sides {
     }
   }
 
-  Sides { left, right }
+  spec left_by_prime = left
+  spec right_by_prime = right
+  sides = Sides { left: grouped_by_exponent(left), right: grouped_by_exponent(right) }
+  proof side_order_is_ignored(sides.left, left_by_prime, scale)
+  proof side_order_is_ignored(sides.right, right_by_prime, scale)
+  sides
+}
+
+// Higher exponents come first, since a factorial's terms are in that order already.
+fn grouped_by_exponent(take side: List<Term>) -> List<Term> {
+  claim is_permutation(result, old side) and has_one_run_per_exponent(result)
+
+  side.sort_by(term => (term.exponent.denominator, -term.exponent.numerator))
+  side
 }
 
 fn place(term: Term, edit own_side: List<Term>, edit other_side: List<Term>) {
@@ -153,8 +167,8 @@ fn is_surely_less(a: [Term], b: [Term], precision: Precision) -> Bool {
 
 fn has_roots(side: [Term]) -> Bool { side.any(term => not term.exponent.is_integer()) }
 
-// Bounds a side raised to the power 2^places. A factorial has long runs of primes with the same
-// exponent, so each run is multiplied first, and raised to its power just once.
+// Bounds a side raised to the power 2^places. Most primes of a count share a few exponents, so each
+// run of primes with the same one is multiplied first, and raised to its power just once.
 fn enclose(side: [Term], places: Size, rounding: Rounding) -> Bound {
   proved require has_no_negatives(side)
   spec unit = Int(2).power(places)

@@ -137,6 +137,24 @@ proof fn product_with(terms: [Term], term: Term, scale: Int) {
   claim product(terms + [term], -scale) == product(terms, -scale) * term_power(term, -scale)
 }
 
+proof fn product_of_term_powers(terms: [Term], scale: Int) {
+  claim product(terms, scale) == numbers.product_of(terms.map(term => term_power(term, scale)))
+
+  if terms.size > 0 { product_of_term_powers(terms[..terms.size - 1], scale) }
+}
+
+proof fn side_order_is_ignored(a: [Term], b: [Term], scale: Int) {
+  require is_permutation(a, b), is_side(b, scale)
+  claim is_side(a, scale) and product(a, scale) == product(b, scale)
+
+  product_of_term_powers(a, scale)
+  product_of_term_powers(b, scale)
+  numbers.order_is_ignored(
+    a.map(term => term_power(term, scale)),
+    b.map(term => term_power(term, scale)),
+  )
+}
+
 proof fn ratios_give_order(a: Int, b: Int, left: Int, right: Int) {
   require a >= 1, b >= 1, left >= 1, right >= 1, a * right == b * left
   claim (a < b) == (left < right) and (b < a) == (right < left)
