@@ -3,12 +3,13 @@
 
 import primepowers { Factored, Problem, Term, factorial, from_int }
 
-type Pattern = all_the_same | taking_turns
+type Pattern = all_the_same | taking_turns | all_different
 
 fn Pattern.exponent_at(self, at: Int) -> Int {
   match self {
     :all_the_same => 1
     :taking_turns => 1 + at % 2
+    :all_different => (1 << 60) + at
   }
 }
 
@@ -51,4 +52,10 @@ fn main() {
   mixed = number_with(:taking_turns, primes).root(3)
   allowed = time_of(() => first_pass(even)) * 10
   check_time("comparing a root whose exponents take turns", allowed, () => first_pass(mixed))
+
+  // With 64 times the primes, a quadratic call would take 4,096 times as long.
+  small = number_with(:all_different, primes[..1_000])
+  large = number_with(:all_different, primes)
+  limit = time_of(() => { _ = small.divisor_count() }) * 1_000
+  check_time("counting divisors", limit, () => { _ = large.divisor_count() })
 }
