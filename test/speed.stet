@@ -1,5 +1,5 @@
-// Checks that no call is slowed down much by the pattern of a number's exponents. Each time is held
-// to another that's measured here, so the speed of the machine doesn't matter.
+// Checks that a call's time grows about as its number's terms do, whatever the pattern of their
+// exponents. Each time is held to another that's measured here, so it suits any machine.
 
 import primepowers { Factored, Problem, Term, factorial, from_int }
 
@@ -27,10 +27,11 @@ fn number_with(pattern: Pattern, primes: [Term], at: Int = 0) -> Factored fails 
   first_half.mul(number_with(pattern, primes[middle..], at + middle))
 }
 
+// A run that's too short for the clock to measure well is rounded up.
 fn time_of(work: fn() fails Problem) -> Duration fails Problem {
   start = Clock.monotonic()
   work()
-  Clock.monotonic() - start
+  max(Clock.monotonic() - start, 50us)
 }
 
 // A busy machine can hold up any one run, so the work gets three tries.
@@ -42,20 +43,49 @@ fn check_time(what: Str, allowed: Duration, work: fn() fails Problem) fails Prob
   panic("{what} took more than {allowed}")
 }
 
-fn first_pass(number: Factored) fails Problem {
-  if number.compare(from_int(2), max_work: 0) != :greater { panic("it's more than 2") }
+// Each call that takes a number of any size. Expansions are left to largest.stet, since most of
+// these numbers are too long for them.
+type Call =
+  | arithmetic
+  | roots
+  | common_multiples
+  | kinds
+  | divisor_count
+  | trailing_zeros
+  | remainder
+  | first_pass
+  | printing
+
+fn Call.make(self, number: Factored) fails Problem {
+  is_plausible = match self {
+    :arithmetic => number.mul(number).div(number) == number
+    :roots => number.root(3).pow(3) == number
+    :common_multiples => number.lcm(number.reciprocal()).gcd(number) == number
+    :kinds => number.is_whole() and not number.is_perfect_power()
+    :divisor_count => number.divisor_count().bit_length() > number.terms.size
+    :trailing_zeros => number.trailing_zeros() >= 1
+    :remainder => number.remainder(1_000_000_007) != 0
+    :first_pass => number.compare(from_int(2), max_work: 0) == :greater
+    :printing => "{number}".size > number.terms.size
+  }
+
+  if not is_plausible { panic("{self} gave a wrong answer") }
 }
 
 fn main() {
   primes = factorial(1_000_000).terms[..64_000]
+
   even = number_with(:all_the_same, primes).root(3)
   mixed = number_with(:taking_turns, primes).root(3)
-  allowed = time_of(() => first_pass(even)) * 10
-  check_time("comparing a root whose exponents take turns", allowed, () => first_pass(mixed))
+  allowed = time_of(() => Call.first_pass.make(even)) * 10
+  check_time("comparing a root, taking_turns", allowed, () => Call.first_pass.make(mixed))
 
   // With 64 times the primes, a quadratic call would take 4,096 times as long.
-  small = number_with(:all_different, primes[..1_000])
-  large = number_with(:all_different, primes)
-  limit = time_of(() => { _ = small.divisor_count() }) * 1_000
-  check_time("counting divisors", limit, () => { _ = large.divisor_count() })
+  for pattern in Pattern.all {
+    (small, large) = (number_with(pattern, primes[..1_000]), number_with(pattern, primes))
+    for call in Call.all {
+      limit = time_of(() => call.make(small)) * 1_000
+      check_time("{call}, {pattern}", limit, () => call.make(large))
+    }
+  }
 }
