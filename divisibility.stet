@@ -99,21 +99,30 @@ pub fn Factored.divisor_count(self) -> Nat fails Problem {
     }
   }
 
-  groups = primes_with.entry_list()
-  var count = Nat.from_u64(1)
-  for at, group in groups {
-    invariant count.value() == lists.grouped_choices(groups[..at])
-
-    proof powers.same_as_big(group.key + 1, group.value)
-    count = count.mul(Nat.from_u64(u64(group.key) + 1).pow(group.value))
-  }
-
   prove if sinclair_is_right() { lists.choices(@terms) == divisors_up_to(n, n) } by {
     lists.bases_are_prime(@terms)
     lists.choices_are_divisors(@terms)
   }
 
-  count
+  multiply_choices(primes_with.entry_list())
+}
+
+// Each group is an exponent and the number of primes that have it. This multiplies the two halves,
+// since a running total would take quadratic time when most exponents differ.
+// allow(deep-input): each level halves the list.
+fn multiply_choices(groups: [MapEntry<Positive, Size>]) -> Nat {
+  decreases groups.size
+  claim result.value() == lists.grouped_choices(groups)
+
+  if groups.is_empty() { return Nat.from_u64(1) }
+  if groups.size == 1 {
+    proof powers.same_as_big(groups[0].key + 1, groups[0].value)
+    return Nat.from_u64(u64(groups[0].key) + 1).pow(groups[0].value)
+  }
+
+  middle = groups.size / 2
+  proof lists.choices_of_parts(groups, middle)
+  multiply_choices(groups[..middle]).mul(multiply_choices(groups[middle..]))
 }
 
 // Returns how many zeros a whole number ends with, when it's written in this base.

@@ -39,3 +39,10 @@ pub proof fn one_more_prime(
   spec last = before.size - 1
   if at < last { one_more_prime(before[..last], after[..last], at) }
 }
+
+pub proof fn choices_of_parts(groups: [MapEntry<Positive, Size>], at: Int) {
+  require 0 <= at <= groups.size
+  claim grouped_choices(groups) == grouped_choices(groups[..at]) * grouped_choices(groups[at..])
+
+  if at < groups.size { choices_of_parts(groups[..groups.size - 1], at) }
+}
