@@ -63,6 +63,14 @@ test "a prime that divides a witness is still a prime" {
   expect factors_of(prime) == [prime]
 }
 
+// A walk most often fails when both primes are small, and some of these take several.
+test "every product of two primes just past trial division splits" {
+  listed = primes_between(trial_limit, 2_000)
+  for at, p in listed {
+    for q in listed[at..] { expect factors_of(p * q) == [p, q] }
+  }
+}
+
 test "the largest and hardest numbers split" {
   expect factors_of(Int.max_value()) == [7, 7, 73, 127, 337, 92_737, 649_657]
   expect factors_of(Int.max_value() - 24) == [Int.max_value() - 24]

@@ -85,6 +85,18 @@ test "a number within 10^-87 of 1 is undecided until there's enough work, and ne
   expect changes == [:undecided, truth]
 }
 
+// The logarithm of this product is a 60th difference of log(x), which is negative, and about
+// -59!/2^(62 * 60).
+test "a number within 10^-1000 of 1 is ordered at the default limit" {
+  var number = one()
+  for k in 0..=60 {
+    sign = if k % 2 == 0 { 1 } else { -1 }
+    number = number.mul(from_int((1 << 62) + k).pow(sign * binomial(60, k).to_int()))
+  }
+
+  expect number.compare(one()) == :less and one().compare(number) == :greater
+}
+
 // The first pass can't tell these apart. The next has to bound both sides from above and below,
 // which visits each of 2,262 primes four times.
 test "a pass over many primes counts toward the work limit" {
