@@ -73,8 +73,8 @@ test. What's marked † relies on his result, and has `sinclair_is_right()` as a
 - **Exact arithmetic.** A product, quotient, power, root, reciprocal, `gcd` or `lcm` gives every
   prime exactly the exponent that it should have. `mul`, `div`, `pow` and `root` fail only if some
   exponent doesn't fit in lowest terms, or a denominator or a degree isn't positive. A product or
-  quotient of fractions multiplies out to the right fraction, and the `lcm` of whole numbers is
-  their least common multiple†.
+  quotient of fractions multiplies out to the right fraction. The `gcd` and `lcm` of whole numbers
+  are their greatest common divisor† and least common multiple†.
 - **Kinds of number.** A number is called whole, rational, a given power or a perfect power exactly
   when its exponents say so. A fraction is called whole exactly when it's an integer†.
 - **No guesses.** If a comparison says less or greater, that's true of the numbers, and it says
@@ -83,8 +83,8 @@ test. What's marked † relies on his result, and has `sinclair_is_right()` as a
   multiplications of big numbers, each rounded to no more words than the square root of `max_work`.
   That bounds their number and their size separately. The total of words multiplied is only
   estimated.
-- **Expansions and remainders** are exactly those of the number. An expansion is refused only if the
-  number is the wrong kind or too long.
+- **Expansions and remainders** are exactly those of the number, and a fraction is in lowest
+  terms†. An expansion is refused only if the number is the wrong kind or too long.
 - **Divisor counts† and trailing zeros†** are those of the expanded number.
 - **No arithmetic overflows, and no index is out of range,** apart from two counters that would have
   to reach 2^63.
@@ -101,8 +101,6 @@ that join several calls.
   composite numbers that each pass all but one witness.
 - That factoring finishes, and doesn't panic.
 - That a comparison does decide, given enough work.
-- That `to_fraction` gives lowest terms, and that `gcd` is the greatest common divisor of the
-  expanded numbers.
 - Which `Problem` a refusal gives, and printing.
 
 The times and sizes under Limits were measured by hand.

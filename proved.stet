@@ -56,6 +56,30 @@ pub proof fn lcm_is_the_least_common_multiple(a: Factored, b: Factored, m: Int) 
   }
 }
 
+// The divisors of two whole numbers' `gcd` are exactly their common divisors.
+pub proof fn gcd_is_the_greatest_common_divisor(a: Factored, b: Factored, d: Int) {
+  require sinclair_is_right(), a.is_whole(), b.is_whole(), d >= 1
+  claim if a.gcd(b) returns common {
+    are_whole(common.terms)
+      and (product(common.terms, 1) % d == 0)
+        == (product(a.terms, 1) % d == 0 and product(b.terms, 1) % d == 0)
+  }
+
+  if a.gcd(b) returns common {
+    terms.lower_counts_make_gcd(common.terms, a.terms, b.terms, d)
+  }
+}
+
+// Nothing but 1 divides both halves of an expanded fraction.
+pub proof fn fractions_are_in_lowest_terms(number: Factored, max_bits: Size, d: Int) {
+  require sinclair_is_right(), d >= 2
+  claim if number.to_fraction(max_bits) returns fraction {
+    fraction.numerator.value() % d != 0 or fraction.denominator.value() % d != 0
+  }
+
+  terms.halves_share_no_divisor(number.terms, d)
+}
+
 pub fn expand_integer(n: Int) -> Int {
   claim succeeds == (n >= 1)
   claim if succeeds { result == n }

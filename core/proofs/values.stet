@@ -210,3 +210,75 @@ pub proof fn higher_counts_make_lcm(common: [Term], a: [Term], b: [Term], m: Int
     term.exponent.numerator == max(count_in(a, term.prime), count_in(b, term.prime))
   }
 }
+
+// Taking the lower exponent of each prime gives the greatest common divisor.
+pub proof fn lower_counts_make_gcd(common: [Term], a: [Term], b: [Term], d: Int) {
+  require is_canonical(common), is_canonical(a), is_canonical(b), sinclair_is_right(), d >= 1
+  require are_whole(a), are_whole(b)
+  require every prime: Int {
+    exponent_in(common, prime).denominator == 1
+      and count_in(common, prime) == min(count_in(a, prime), count_in(b, prime))
+  }
+
+  claim are_whole(common)
+  claim (product(common, 1) % d == 0) == (product(a, 1) % d == 0 and product(b, 1) % d == 0)
+
+  prove every term in common {
+    term.exponent.denominator == 1 and term.exponent.numerator >= 0
+  } by {
+    prove exponent_in(common, term.prime) == term.exponent
+  }
+
+  is_divided_by_counts(common, d)
+  is_divided_by_counts(a, d)
+  is_divided_by_counts(b, d)
+}
+
+// d divides a whole number exactly when that has each of d's primes often enough.
+proof fn is_divided_by_counts(terms: [Term], d: Int) {
+  require is_canonical(terms), are_whole(terms), has_prime_bases(terms), d >= 1
+
+  spec n = product(terms, 1)
+
+  claim (n % d == 0) == has_enough_for(terms, d)
+
+  if n % d == 0 {
+    prove every prime in 2..=d {
+      if is_prime(prime) { times_dividing(d, prime) <= count_in(terms, prime) }
+    } by {
+      exponent_is_times_dividing(terms, 1, prime)
+      numbers.divisor_has_fewer(d, n, prime)
+    }
+  }
+
+  if has_enough_for(terms, d) {
+    prove every prime in 2..=d {
+      if is_prime(prime) { times_dividing(d, prime) <= times_dividing(n, prime) }
+    } by {
+      exponent_is_times_dividing(terms, 1, prime)
+    }
+
+    numbers.fewer_primes_divide(d, n)
+  }
+}
+
+spec fn has_enough_for(terms: [Term], d: Int) -> Bool {
+  every prime in 2..=d {
+    if is_prime(prime) { times_dividing(d, prime) <= count_in(terms, prime) }
+  }
+}
+
+// No prime is in both a numerator and a denominator, so they share no divisor.
+pub proof fn halves_share_no_divisor(terms: [Term], d: Int) {
+  require is_canonical(terms), has_prime_bases(terms), d >= 2
+  claim product(terms, 1) % d != 0 or product(terms, -1) % d != 0
+
+  if product(terms, 1) % d == 0 and product(terms, -1) % d == 0 {
+    spec prime = numbers.least_prime(d)
+    numbers.has_a_prime_factor(d)
+    numbers.divisor_has_fewer(d, product(terms, 1), prime)
+    numbers.divisor_has_fewer(d, product(terms, -1), prime)
+    exponent_is_times_dividing(terms, 1, prime)
+    exponent_is_times_dividing(terms, -1, prime)
+  }
+}
