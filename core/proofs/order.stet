@@ -148,7 +148,7 @@ proof fn side_order_is_ignored(a: [Term], b: [Term], scale: Int) {
   claim is_side(a, scale) and product(a, scale) == product(b, scale)
 
   product_of_term_powers(a, scale)
-  product_of_term_powers(b, scale)
+  product_of_term_powers(b, scale)  // So both are products of the same integers.
   numbers.order_is_ignored(
     a.map(term => term_power(term, scale)),
     b.map(term => term_power(term, scale)),

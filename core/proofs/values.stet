@@ -275,8 +275,8 @@ pub proof fn halves_share_no_divisor(terms: [Term], d: Int) {
 
   if product(terms, 1) % d == 0 and product(terms, -1) % d == 0 {
     spec prime = numbers.least_prime(d)
-    numbers.has_a_prime_factor(d)
-    numbers.divisor_has_fewer(d, product(terms, 1), prime)
+    numbers.has_a_prime_factor(d)                           // That's a prime, and it divides d.
+    numbers.divisor_has_fewer(d, product(terms, 1), prime)  // So it's in both halves.
     numbers.divisor_has_fewer(d, product(terms, -1), prime)
     exponent_is_times_dividing(terms, 1, prime)
     exponent_is_times_dividing(terms, -1, prime)
