@@ -9,6 +9,9 @@
 - **What is "5 choose 7"?** It's 0, which isn't a positive number, so it's refused.
 - **What does the work limit count?** The spec gives no unit. It counts multiplications of 64-bit
   words, roughly, and not time, so a comparison gives the same answer on every machine.
+- **Should the work limit cover a comparison's first pass?** It doesn't, so numbers that are far
+  apart are always ordered, but `max_work: 0` can take 17 s on the largest. If it did, the limit
+  would bound the whole call, and such numbers would be undecided until it was raised.
 
 ## Rules that must always hold
 1. Equal numbers have identical exponent lists, however I built them.

@@ -54,7 +54,13 @@ are options that you can raise, as in `factorial(n, max_factors: 1_000_000_000)`
 |-|-|-|-|
 | `max_factors` | 10^8 | The integers in a count, once the largest factorial has canceled. So `binomial(n, 3)` has 3, whatever n is | 100,000,000! takes 0.3 s and 140 MB to hold. The worst case, 10^8 chosen from 2^63 - 1, takes 23 s and 4.5 GB |
 | `max_bits` | 2^26 | The length of an expanded integer | 3,300,000! expands in 1.3 s |
-| `max_work` | 10^9 | The word multiplications, roughly, that a comparison may spend after its first pass | That pass takes 0.5 s for 100,000,000!, and orders all but very close numbers |
+| `max_work` | 10^9 | The word multiplications, roughly, that a comparison may spend after its first pass | Up to about a second |
+
+A comparison's first pass has no limit, and orders all but very close numbers. It takes 0.5 s for
+100,000,000!, and 17 s for a root of that worst-case binomial. With roots, each different exponent
+adds about 25 microseconds. If two numbers differ in more than about 5 million terms, the default
+`max_work` allows no second pass. So the geometric mean of 1 to 10^8 is told from a decimal that has
+12 of its digits, but needs a higher limit for 13.
 
 ## What's proved
 One fact is taken from the literature: Sinclair found by a search that no composite number below
@@ -100,7 +106,9 @@ that join several calls.
 - That Sinclair's witnesses are enough: against trial division, on known pseudoprimes, and on seven
   composite numbers that each pass all but one witness.
 - That factoring finishes, and doesn't panic.
-- That a comparison does decide, given enough work.
+- That a comparison does decide, given enough work. The proofs would let it say undecided of any two
+  numbers that differ.
 - Which `Problem` a refusal gives, and printing.
+- That a call's time grows about as the number of terms does, whatever their exponents.
 
 The times and sizes under Limits were measured by hand.
