@@ -1,17 +1,7 @@
 # Notes
 
 ## Open questions about the spec
-- **Can a fraction be a perfect power, and is 1 one?** The spec leaves it to the exponents, so both
-  can: a number is a perfect power if some k of 2 or more divides all of its exponents. That holds
-  for 4/9 and for 1. For the schoolbook meaning, ask `is_whole` too.
-- **How large may a prime or an exponent be?** The spec gives no size. A prime, and each half of an
-  exponent in lowest terms, is at most 2^63 - 1. An answer that needs more is refused.
-- **What is "5 choose 7"?** It's 0, which isn't a positive number, so it's refused.
-- **What does the work limit count?** The spec gives no unit. It counts multiplications of 64-bit
-  words, roughly, and not time, so a comparison gives the same answer on every machine.
-- **Should the work limit cover a comparison's first pass?** It doesn't, so numbers that are far
-  apart are always ordered, but `max_work: 0` can take 17 s on the largest. If it did, the limit
-  would bound the whole call, and such numbers would be undecided until it was raised.
+None.
 
 ## Rules that must always hold
 1. Equal numbers have identical exponent lists, however I built them.
@@ -24,15 +14,38 @@
 6. A number is expanded only when I ask, and then I get its exact value or a refusal.
 7. A number that I make from an integer or a ratio has the value that I gave.
 8. A comparison keeps to the work limit that I set, apart from its first rough pass.
+9. A decimal that I'm shown is the exact value, rounded once in the way that I asked, and a digit
+   count is exact. Otherwise I'm told undecided, or refused. No digit is ever a guess.
+10. A reading keeps to the work limit that I set, apart from its first rough pass, and doesn't
+    multiply out a huge number to give me a few digits.
 
 ## Other rules
-- `permutations(n, k)` is refused if k is more than n, as `binomial` is.
+- A number is a perfect power if some k of 2 or more divides all of its exponents. That holds for
+  4/9 and for 1. For the schoolbook meaning, ask `is_whole` too.
+- A prime, and each half of an exponent in lowest terms, is at most 2^63 - 1. An answer that needs
+  more is refused.
+- `binomial(n, k)` and `permutations(n, k)` are refused if k is more than n, since 0 isn't positive.
 - A multinomial of no groups is 1. Its groups' sizes have to add up to less than 2^63.
 - Any number to the power 0 is 1, and a root is always the positive one.
 - `gcd` and `lcm` take fractions and roots too, and give each prime the lower or the higher of its
   two exponents.
-- Divisor counts, trailing zeros and remainders are refused for a number that isn't whole. A
-  fraction gets no modular inverse.
+- Divisor counts, digit counts, trailing zeros and remainders are refused for a number that isn't
+  whole. A fraction gets no modular inverse.
 - `exponent_of` is 0 for a number that isn't prime.
 - `max_bits` applies to a fraction's numerator and denominator separately.
+- The work limit counts multiplications of 64-bit words, roughly, and not time, so a comparison or a
+  reading gives the same answer on every machine.
+- A first pass is outside the work limit, so numbers that are far apart are always ordered. A
+  reading's first pass has one precision, however many digits are asked for.
 - An undecided comparison means that the numbers differ, since equal ones are always called equal.
+- A scientific reading's first digit is never 0, and it keeps its trailing zeros. A carry moves its
+  power of ten. It prints with no plus sign, and with no point if it has one digit.
+- A fixed reading may be zero. It prints with no point for 0 places, and with no leading zero except
+  a lone one before the point.
+- Some large enough work limit settles any reading, and raising it never changes a settled answer.
+- A work limit of 0 settles a number that's exactly a tie, or exactly its answer, if the answer
+  prints 18 digits or fewer. It also settles the digit count of a power of ten.
+- The default work limit settles 20 digits of 100,000,000!, 10 digits of a root of it, and 1,000
+  digits of a root of a small number, each in a few seconds at most.
+- `max_digits` counts every digit that prints, apart from the power of ten. An answer that's over it
+  by two digits or more is refused whatever the work limit. One that's over by one may be undecided.
