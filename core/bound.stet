@@ -8,8 +8,14 @@ part proofs/bound
 
 pub type Direction = down | up
 
+pub fn Direction.opposite(self) -> Direction {
+  if self == :down { :up } else { :down }
+}
+
 // Each product keeps this many of its leading bits.
 pub data Rounding { direction: Direction, bits: Size }
+
+pub fn Rounding.opposite(self) -> Rounding { Rounding { ..self, direction: @direction.opposite() } }
 
 // The number mantissa * 2^shift. Even the shift can outgrow an Int.
 pub data Bound { mantissa: Nat, shift: Nat }
@@ -18,6 +24,13 @@ pub fn Bound.exactly(n: u64) -> Bound {
   claim result.value() == n
 
   Bound { mantissa: Nat.from_u64(n), shift: Nat.from_u64(0) }
+}
+
+pub fn Bound.bit_length(self) -> Nat { @shift.add(Nat.from_u64(u64(@mantissa.bit_length()))) }
+
+// Multiplies by 2^places, which is exact.
+pub fn Bound.shl(self, places: Nat) -> Bound {
+  Bound { mantissa: @mantissa, shift: @shift.add(places) }
 }
 
 pub fn Bound.times(self, other: Bound, rounding: Rounding) -> Bound {
@@ -58,6 +71,23 @@ pub fn Bound.pow(self, exponent: Nat, rounding: Rounding) -> Bound {
   }
 
   power
+}
+
+// The whole part of a quotient, and whether that's all of it.
+pub data Quotient { whole: Nat, is_exact: Bool }
+
+// Returns none if the divisor is 0, or if the quotient is far longer than `bits`.
+pub fn Bound.divided_by(self, divisor: Bound, bits: Size) -> Quotient? {
+  if @is_below(divisor) {
+    return Quotient { whole: Nat.zero(), is_exact: @mantissa.is_zero() }
+  }
+
+  gap = try @shift.to_integer().sub(divisor.shift.to_integer()).to_int()
+  if gap > 2 * bits { return none }
+  top = @mantissa.shl(try Size.of(max(gap, 0)))
+  bottom = divisor.mantissa.shl(try Size.of(max(-i128(gap), 0)))
+  division = try top.div_rem(bottom)
+  Quotient { whole: division.quotient, is_exact: division.remainder.is_zero() }
 }
 
 pub fn Bound.is_below(self, other: Bound) -> Bool {
