@@ -26,7 +26,7 @@ const first_places = 64
 const product_overhead = 100
 
 // Two products with positive exponents. In each, the primes needn't be in order.
-type Sides { left: List<Term>, right: List<Term> }
+pub type Sides { pub readonly left: List<Term>, pub readonly right: List<Term> }
   // A round takes a power for each run, so this makes it pay just once for each exponent.
   claim has_one_run_per_exponent(@left) and has_one_run_per_exponent(@right)
 
@@ -100,7 +100,7 @@ fn try_round(sides: Sides, precision: Precision) -> Comparison {
 }
 
 // Returns two sides that have the same ratio as a and b.
-fn cancel(a: [Term], b: [Term]) -> Sides {
+pub fn cancel(a: [Term], b: [Term]) -> Sides {
   spec scale = common_scale(a, b)
 
   claim is_side(result.left, scale) and is_side(result.right, scale)
@@ -169,7 +169,7 @@ fn has_roots(side: [Term]) -> Bool { side.any(term => not term.exponent.is_integ
 
 // Bounds a side raised to the power 2^places. Most primes of a count share a few exponents, so each
 // run of primes with the same one is multiplied first, and raised to its power just once.
-fn enclose(side: [Term], places: Size, rounding: Rounding) -> Bound {
+pub fn enclose(side: [Term], places: Size, rounding: Rounding) -> Bound {
   proved require has_no_negatives(side)
   spec unit = Int(2).power(places)
   spec direction = rounding.direction

@@ -1,0 +1,37 @@
+import ./bound { Direction }
+
+fn term(prime: Int, top: Int, bottom: Positive = 1) -> Term {
+  Term { prime, exponent: Exponent.from_int(1).times(top, bottom) else panic("it fits") }
+}
+
+fn estimate_of(terms: [Term], direction: Direction) -> Estimate {
+  Radicals.of(terms).estimate(Rounding { direction, bits: 192 })
+}
+
+// 2^(1/2) * 3^(-2/3) * 5^(3/2) * 7 is about 53.2092586.
+test "both estimates have a number's first digits" {
+  terms = [term(2, 1, 2), term(3, -2, 3), term(5, 3, 2), term(7, 1)]
+  estimate = estimate_of(terms, each(Direction.all))
+  halves = estimate.shifted(Integer.from_int(30)).halves() else panic("it's short enough")
+  expect "{halves.whole}" == "106418517253313110513185196881536"
+  expect estimate.shifted(Integer.from_int(1_000)).halves() is none
+}
+
+test "the estimates of a whole number are on either side of it" {
+  terms = [term(2, 1_000), term(5, 1_000)]
+  places = Integer.from_int(-1_000)
+  expect estimate_of(terms, :down).shifted(places).halves()?.whole == Nat.from_u64(1)
+  expect estimate_of(terms, :up).shifted(places).halves()?.whole == Nat.from_u64(2)
+}
+
+test "the power of ten is that of the first digit" (count: i8) {
+  if count == 0 { return }
+  digits = Nat.from_u64(3).pow(Int(count).abs()).decimal().size
+  power = estimate_of([term(3, count)], :down).power_reached()
+  expect power == Integer.from_int(if count > 0 { digits - 1 } else { -digits })
+}
+
+test "the power of ten can outgrow an Int" {
+  power = estimate_of([term(1_000_003, Int.max_value())], :down).power_reached()
+  expect "{power}" == "55340244238089369850"
+}
