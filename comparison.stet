@@ -5,7 +5,7 @@ part of primepowers
 // One of `less`, `equal`, `greater` and `undecided`.
 pub type Comparison = order.Comparison
 
-// The default limit on a comparison's work, which is about a second.
+// The default limit on the work of a comparison or a reading, which is about a second.
 pub const default_max_work = 1_000_000_000
 
 // Says whether this number is less than, equal to or greater than the other, or else that they

@@ -6,7 +6,7 @@ pub module
 // No argument may cause an overflow or a bad index.
 must only panic explicitly
 
-import big { Nat }
+import big { Integer, Nat }
 import ./core/bound
 import ./core/expand
 import ./core/exponent as exponents { fits }
@@ -16,12 +16,14 @@ import ./core/numbers { divisors_up_to, factorial_of, product_of_factorials, pro
 import ./core/order
 import ./core/primes { sinclair_is_right }
 import ./core/proofs/powers
+import ./core/reader { Reader, Request }
+import ./core/span
 import ./core/terms as lists {
   are_integers, are_whole, exponent_in, is_canonical, is_product, product, stands_for,
   stands_for_ratio,
 }
 
-part arithmetic, comparison, counting, divisibility, expansion
+part arithmetic, comparison, counting, divisibility, expansion, readings
 
 // These are Ints with a range.
 pub type Prime = primes.Prime
@@ -58,6 +60,7 @@ pub type Problem =
   | too_large_for_int
   | too_many_bits(Size)     // This holds the max_bits that was passed.
   | too_many_factors(Size)  // This holds the max_factors that was passed.
+  | too_many_digits(Size)   // This holds the max_digits that was passed.
 
 // An argument, by name, that was below the least that makes sense for it.
 pub data TooSmall { argument: Text, value: Int, least: Int }
@@ -73,6 +76,7 @@ pub Problem is Shown {
       :too_large_for_int => "the number doesn't fit in an Int, so use to_nat"
       :too_many_bits(limit) => "the expanded number is longer than max_bits, which is {limit}"
       :too_many_factors(limit) => "the count has more factors than max_factors, which is {limit}"
+      :too_many_digits(limit) => "the decimal has more digits than max_digits, which is {limit}"
     }
   }
 }

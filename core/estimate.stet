@@ -65,6 +65,29 @@ fn enclose(radicals: [Radical], rounding: Rounding) -> Bound {
   total
 }
 
+// Estimates how many words one estimate multiplies. A total that saturates is over any limit.
+pub fn Radicals.work_for(self, bits: Size) -> Int {
+  work_to_enclose(@top, bits).saturating_add(work_to_enclose(@bottom, bits))
+}
+
+fn work_to_enclose(radicals: [Radical], bits: Size) -> Int {
+  var work = 0
+  for radical in radicals {
+    products =
+      order.products_for(radical.terms, 0).saturating_add(root.products_for(radical.degree, bits))
+    for_primes = radical.terms.size.saturating_mul(bits / 64 + order.product_overhead)
+    work = work.saturating_add(work_for_products(products, bits)).saturating_add(for_primes)
+  }
+
+  work
+}
+
+// A quotient is charged as a product is.
+pub fn work_for_products(count: Int, bits: Size) -> Int {
+  words = bits / 64
+  count.saturating_mul(words.saturating_mul(words).saturating_add(order.product_overhead))
+}
+
 // Multiplies by 10^places. A negative power goes on the bottom.
 pub fn Estimate.shifted(self, places: Integer) -> Estimate {
   if places.negative {

@@ -23,7 +23,7 @@ const first_bits = 128
 const first_places = 64
 
 // Allocating a product costs about as much as this many multiplications of words.
-const product_overhead = 100
+pub const product_overhead = 100
 
 // Two products with positive exponents. In each, the primes needn't be in order.
 pub type Sides { pub readonly left: List<Term>, pub readonly right: List<Term> }
@@ -279,7 +279,7 @@ fn work_for(sides: Sides, precision: Precision) -> Int {
 }
 
 // Each bit of a run's exponent takes up to two full products, and finishing a side takes one more.
-fn products_for(side: [Term], places: Size) -> Int {
+pub fn products_for(side: [Term], places: Size) -> Int {
   claim result == min(1 + power_steps(side, places), Int.max_value())
 
   var products = 1

@@ -27,6 +27,11 @@ pub fn scaled_root(radicand: Bound, degree: Positive, rounding: Rounding) -> Bou
   root
 }
 
+// The most products and quotients that a root takes. Checking it costs no more than a step.
+pub fn products_for(degree: Positive, bits: Size) -> Int {
+  if degree == 1 { 0 } else { (most_steps(bits) + 1) * (2 * degree.bit_width() + 2) }
+}
+
 // About ten steps at most bring an estimate close, and each one after that doubles its right bits.
 fn most_steps(bits: Size) -> Int { 12 + bits.bit_width() }
 

@@ -23,6 +23,7 @@ test "an argument that's too small is named, with the least that it may be" {
   expect refusal_of(() => binomial(5, -1)) == "k is -1, but has to be at least 0"
   expect refusal_of(() => binomial(5, 7)) == "n is 5, but has to be at least 7"
   expect refusal_of(() => multinomial([3, -1])) == "a group's size is -1, but has to be at least 0"
+  expect refusal_of(() => one().to_fixed(-1)) == "places is -1, but has to be at least 0"
 }
 
 test "a number of the wrong kind is called that" {
@@ -41,4 +42,6 @@ test "an answer that's too large names the limit that it's over" {
     == "the expanded number is longer than max_bits, which is 67108864"
   expect refusal_of(() => permutations(20, 11, max_factors: 10))
     == "the count has more factors than max_factors, which is 10"
+  expect refusal_of(() => huge.to_fixed(0))
+    == "the decimal has more digits than max_digits, which is 1000000"
 }

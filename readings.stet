@@ -1,0 +1,62 @@
+// Reads a number as a decimal, without expanding it.
+//
+// Every reading makes one rough pass over the terms, which nearly always settles 20 digits. It then
+// makes finer ones for as long as they fit in max_work, as a comparison does.
+
+part of primepowers
+
+// The default limit on the digits that a decimal prints.
+pub const default_max_digits = 1_000_000
+
+// One of `nearest`, `down` and `up`. To nearest, an exact tie goes to the even last digit.
+pub type Rounding = span.Mode
+
+// A reading is undecided if it couldn't be settled within max_work.
+pub type Reading<T> = settled(T) | undecided
+
+// Prints as its answer does, or as "undecided".
+pub Reading<T: Shown> is Shown {
+  fn text(self) -> Text {
+    match self {
+      :settled(answer) => "{answer}"
+      :undecided => "undecided"
+    }
+  }
+}
+
+// The number digits / 10^places.
+pub data Fixed { digits: Nat, places: Size }
+
+// Prints as "0.000798" or "12.50", or as "12" if it has no places.
+pub Fixed is Shown {
+  fn text(self) -> Text {
+    with_point(@digits.decimal().pad_start(@places + 1, '0'), @places)
+  }
+}
+
+// Rounds to a count of decimal places. It's refused if that would print more than max_digits.
+pub fn Factored.to_fixed(
+  self,
+  places: Int,
+  rounding: Rounding = :nearest,
+  max_work: Size = default_max_work,
+  max_digits: Size = default_max_digits,
+) -> Reading<Fixed> fails Problem {
+  check_at_least("places", places, 0)
+  if places >= max_digits { fail :too_many_digits(max_digits) }
+  number = Reader.of(@terms)
+  if number.power.compare(Integer.from_int(max_digits - places)) >= 0 {
+    fail :too_many_digits(max_digits)
+  }
+
+  request = Request { places: Integer.from_int(places), mode: rounding }
+  answer = number.read(request, max_work) else return :undecided
+  if span.is_longer(answer.digits, max_digits) { fail :too_many_digits(max_digits) }
+  :settled(Fixed { digits: answer.digits, places })
+}
+
+// Puts a point before the last digits, if there are any.
+fn with_point(digits: Str, places: Int) -> Text {
+  if places <= 0 { return digits }
+  "{digits.first_bytes(digits.size - places)}.{digits.last_bytes(places)}"
+}
