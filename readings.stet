@@ -24,6 +24,18 @@ pub Reading<T: Shown> is Shown {
   }
 }
 
+// A number's first digits, and the power of ten of the first one, which is never 0. So 7.979e-4 has
+// the digits 7979 and the power -4.
+pub data Scientific { digits: Nat, power: Integer }
+
+// Prints as "7.979e-4", or as "3e0" if it has one digit.
+pub Scientific is Shown {
+  fn text(self) -> Text {
+    digits = @digits.decimal()
+    "{with_point(digits, digits.size - 1)}e{@power}"
+  }
+}
+
 // The number digits / 10^places.
 pub data Fixed { digits: Nat, places: Size }
 
@@ -32,6 +44,23 @@ pub Fixed is Shown {
   fn text(self) -> Text {
     with_point(@digits.decimal().pad_start(@places + 1, '0'), @places)
   }
+}
+
+// Rounds to a count of significant digits. It's refused if that's more than max_digits.
+pub fn Factored.to_scientific(
+  self,
+  digits: Int,
+  rounding: Rounding = :nearest,
+  max_work: Size = default_max_work,
+  max_digits: Size = default_max_digits,
+) -> Reading<Scientific> fails Problem {
+  check_at_least("digits", digits, 1)
+  if digits > max_digits { fail :too_many_digits(max_digits) }
+  number = Reader.of(@terms)
+  after_point = Integer.from_int(digits - 1)
+  request = Request { places: after_point.sub(number.power), mode: rounding, most_digits: digits }
+  answer = number.read(request, max_work) else return :undecided
+  :settled(Scientific { digits: answer.digits, power: after_point.sub(answer.places) })
 }
 
 // Rounds to a count of decimal places. It's refused if that would print more than max_digits.

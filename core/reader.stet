@@ -23,8 +23,9 @@ pub type Reader {
 
 data Enclosure { low: Estimate, high: Estimate }
 
-// Asks for the digits of the number times 10^places, which may be negative.
-pub data Request { places: Integer, mode: Mode }
+// Asks for the digits of the number times 10^places, which may be negative. If there would be more
+// than `most_digits`, it gets fewer places.
+pub data Request { places: Integer, mode: Mode, most_digits: Size? = none }
 
 // The number digits / 10^places.
 pub data Answer { digits: Nat, places: Integer }
@@ -71,6 +72,7 @@ fn Reader.try_round(self, enclosure: Enclosure, request: Request) -> Answer? {
   high = try enclosure.high.shifted(request.places).halves()
   var found = Span.between(low, high, request.places)
   if @is_exact_at(request.places) { found = found.on_halves() }
+  if request.most_digits is some(count) { found = found.shortened(request.mode, count) }
   Answer { digits: try found.rounded(request.mode), places: found.places }
 }
 
@@ -79,7 +81,7 @@ fn Reader.is_exact_at(self, places: Integer) -> Bool {
 }
 
 // Estimates how many words a round multiplies. Each of its two estimates is raised by a power of
-// ten and divided out, and then the answer's length is checked.
+// ten and divided out, and then the answer's length is checked twice at most.
 fn Reader.work_for(self, request: Request, bits: Size) -> Int {
   to_finish = work_for_products(2 * request.places.magnitude.bit_length() + 3, bits)
   @radicals.work_for(bits).saturating_add(to_finish).saturating_mul(2)

@@ -26,6 +26,21 @@ pub fn Span.on_halves(self) -> Span {
   Span { places: @places, low: @low.add(Nat.from_u64(1)).shr(1).shl(1), high: @high.shr(1).shl(1) }
 }
 
+// Drops places until the lowest digits that it could round to are no more than `count`.
+pub fn Span.shortened(self, mode: Mode, count: Size) -> Span {
+  var span = self
+  while is_longer(round(span.low, mode), count) {
+    span = Span { places: span.places.sub_int(1), low: tenth(span.low), high: tenth(span.high) }
+  }
+
+  span
+}
+
+fn tenth(mark: Nat) -> Nat {
+  halves = mark.div_rem(Nat.from_u64(20)) else panic("20 isn't 0")
+  mark_of(Quotient { whole: halves.quotient, is_exact: halves.remainder.is_zero() })
+}
+
 // Returns the digits, or none if the two ends round differently.
 pub fn Span.rounded(self, mode: Mode) -> Nat? {
   digits = round(@low, mode)

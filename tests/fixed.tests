@@ -1,7 +1,7 @@
 import big { Nat }
 import primepowers { Fixed, Rounding, binomial, factorial, from_int, from_ratio, one }
 import ./model { Model }
-import ./samples { Pieces, product_of }
+import ./samples { Pieces, barely_below_one, product_of }
 
 const largest = Int.max_value()
 
@@ -87,8 +87,7 @@ test "zeros count toward max_digits" {
 
 test "an answer that's two digits too long is refused with no work" {
   // These are 10^1000, or so close to it that a first pass can't count on which side they are.
-  n = 1_000_000_000_000_000_000
-  below = from_int(n).mul(from_int(n + 2).pow(3)).div(from_int(n + 1).pow(3).mul(from_int(n + 3)))
+  below = barely_below_one()
   number = each(one(), below, below.reciprocal()).mul(from_int(10).pow(1_000))
   places = each(0, 500)
   expect number.to_fixed(places, :up, max_work: 0, max_digits: 998 + places) fails :too_many_digits(

@@ -1,7 +1,7 @@
 // A slow, plain model of the readings. It multiplies everything out, and finds digits by bisection.
 
-import big { Nat }
-import primepowers { Factored, Rounding }
+import big { Integer, Nat }
+import primepowers { Factored, Rounding, Scientific }
 
 // A number whose 12th power is top/bottom, as those of `samples.product_of` are.
 pub data Model { top: Nat, bottom: Nat }
@@ -41,4 +41,16 @@ pub fn Model.rounded(self, rounding: Rounding) -> Nat {
   }
 
   if goes_up { next } else { whole }
+}
+
+pub fn Model.scientific(self, count: Int, rounding: Rounding) -> Scientific {
+  var power = 0
+  while @shifted(-power).compare(Nat.from_u64(1)) < 0 { power -= 1 }
+  while @shifted(-power).compare(Nat.from_u64(10)) >= 0 { power += 1 }
+  digits = @shifted(count - 1 - power).rounded(rounding)
+  if digits.decimal().size > count {
+    Scientific { digits: Nat.from_u64(10).pow(count - 1), power: Integer.from_int(power + 1) }
+  } else {
+    Scientific { digits, power: Integer.from_int(power) }
+  }
 }

@@ -23,6 +23,7 @@ test "an argument that's too small is named, with the least that it may be" {
   expect refusal_of(() => binomial(5, -1)) == "k is -1, but has to be at least 0"
   expect refusal_of(() => binomial(5, 7)) == "n is 5, but has to be at least 7"
   expect refusal_of(() => multinomial([3, -1])) == "a group's size is -1, but has to be at least 0"
+  expect refusal_of(() => one().to_scientific(0)) == "digits is 0, but has to be at least 1"
   expect refusal_of(() => one().to_fixed(-1)) == "places is -1, but has to be at least 0"
 }
 

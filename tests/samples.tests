@@ -19,3 +19,9 @@ pub fn product_of(pieces: [Piece]) -> Factored {
 
   product
 }
+
+// This is below 1 by about 2 * 10^-54.
+pub fn barely_below_one() -> Factored {
+  n = 1_000_000_000_000_000_000
+  from_int(n).mul(from_int(n + 2).pow(3)).div(from_int(n + 1).pow(3).mul(from_int(n + 3)))
+}
