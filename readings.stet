@@ -84,6 +84,19 @@ pub fn Factored.to_fixed(
   :settled(Fixed { digits: answer.digits, places })
 }
 
+// Returns how many decimal digits a whole number has.
+pub fn Factored.digit_count(self, max_work: Size = default_max_work) -> Reading<Nat> fails Problem {
+  if not @is_whole() { fail :not_whole }
+  number = Reader.of(@terms)
+
+  // It has at least this many, and one more if anything is left when they're dropped.
+  least = number.power.add_int(1)
+  request = Request { places: least.neg(), mode: :down }
+  left = (number.read(request, max_work) else return :undecided).digits
+  if span.is_longer(left, 1) { panic("the power of ten is at most one too low") }
+  :settled(least.add_int(if left.is_zero() { 0 } else { 1 }).magnitude)
+}
+
 // Puts a point before the last digits, if there are any.
 fn with_point(digits: Str, places: Int) -> Text {
   if places <= 0 { return digits }
