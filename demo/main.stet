@@ -8,11 +8,16 @@ fn main() {
   one_ace_each = factorial(4).mul(multinomial([12, 12, 12, 12]))
   Console.print("Each player gets an ace with chance {one_ace_each.div(deals).to_fraction()}")
 
-  // A million factorial has over five million digits, and none of them is worked out here.
+  // A million factorial has over five million digits, and is never multiplied out here.
   huge = factorial(1_000_000)
   Console.print("1000000!/999998! is {huge.div(factorial(999_998)).to_int()}")
   Console.print("1000000! ends in {huge.trailing_zeros()} zeros")
   Console.print("1000000! leaves {huge.remainder(1_000_000_007)} when divided by 1000000007")
+
+  // Any number can be read as a decimal.
+  even_split = binomial(1_000_000, 500_000).div(from_int(2).pow(1_000_000))
+  Console.print("Half of a million tosses are heads with chance {even_split.to_fixed(6)}")
+  Console.print("1000000! is about {huge.to_scientific(5)}, and has {huge.digit_count()} digits")
 
   // Roots are exact too.
   root = factorial(10).root(2)

@@ -9,6 +9,8 @@ test "the demo prints its answers" {
     "1000000!/999998! is 999999000000",
     "1000000! ends in 249998 zeros",
     "1000000! leaves 641102369 when divided by 1000000007",
+    "Half of a million tosses are heads with chance 0.000798",
+    "1000000! is about 8.2639e5565708, and has 5565709 digits",
     "The square root of 10! is 2^4 * 3^2 * 5 * 7^(1/2)",
     "Times the square root of 7, it's 5040",
     "2000000 choose 1000000 is less than 2^1999990",

@@ -54,6 +54,7 @@ type Call =
   | trailing_zeros
   | remainder
   | first_pass
+  | reading
   | printing
 
 fn Call.make(self, number: Factored) fails Problem {
@@ -66,6 +67,7 @@ fn Call.make(self, number: Factored) fails Problem {
     :trailing_zeros => number.trailing_zeros() >= 1
     :remainder => number.remainder(1_000_000_007) != 0
     :first_pass => number.compare(from_int(2), max_work: 0) == :greater
+    :reading => number.to_scientific(10, max_work: 0) != :undecided
     :printing => "{number}".size > number.terms.size
   }
 
@@ -79,6 +81,12 @@ fn main() {
   mixed = number_with(:taking_turns, primes).root(3)
   allowed = time_of(() => Call.first_pass.make(even)) * 10
   check_time("comparing a root, taking_turns", allowed, () => Call.first_pass.make(mixed))
+
+  // A reading with no work to spend takes as long for a million digits as for ten.
+  for_ten = time_of(() => Call.reading.make(even)) * 10
+  check_time("asking for a million digits", for_ten, () => {
+    if even.to_scientific(1_000_000, max_work: 0) != :undecided { panic("that takes work") }
+  })
 
   // With 64 times the primes, a quadratic call would take 4,096 times as long.
   for pattern in Pattern.all {
