@@ -30,6 +30,9 @@ pub fn Bound.bit_length(self) -> Nat { @shift.add(Nat.from_u64(u64(@mantissa.bit
 
 // Multiplies by 2^places, which is exact.
 pub fn Bound.shl(self, places: Nat) -> Bound {
+  claim result.value() == @value() * Int(2).power(places.value())
+
+  proof power_of_sum(2, @shift.value(), places.value())
   Bound { mantissa: @mantissa, shift: @shift.add(places) }
 }
 
@@ -78,6 +81,8 @@ pub data Quotient { whole: Nat, is_exact: Bool }
 
 // Returns none if the divisor is 0, or if the quotient is far longer than `bits`.
 pub fn Bound.divided_by(self, divisor: Bound, bits: Size) -> Quotient? {
+  claim if result is some(quotient) { quotient.is_of(@value(), divisor.value()) }
+
   if @is_below(divisor) {
     return Quotient { whole: Nat.zero(), is_exact: @mantissa.is_zero() }
   }
@@ -87,6 +92,14 @@ pub fn Bound.divided_by(self, divisor: Bound, bits: Size) -> Quotient? {
   top = @mantissa.shl(try Size.of(max(gap, 0)))
   bottom = divisor.mantissa.shl(try Size.of(max(-i128(gap), 0)))
   division = try top.div_rem(bottom)
+  proof powers.same_as_big(2, max(gap, 0))
+  proof powers.same_as_big(2, max(-gap, 0))
+  spec shared = min(@shift.value(), divisor.shift.value())
+  proof power_of_sum(2, max(gap, 0), shared)
+  proof power_of_sum(2, max(-gap, 0), shared)
+  prove @value() == top.value() * Int(2).power(shared)
+  prove divisor.value() == bottom.value() * Int(2).power(shared)
+  proof quotient_ignores_factor(top.value(), bottom.value(), Int(2).power(shared))
   Quotient { whole: division.quotient, is_exact: division.remainder.is_zero() }
 }
 
@@ -133,4 +146,9 @@ pub spec fn Direction.holds(self, estimate: Int, exact: Int) -> Bool {
     :down => 0 <= estimate <= exact
     :up => 0 <= exact <= estimate
   }
+}
+
+pub spec fn Quotient.is_of(self, top: Int, bottom: Int) -> Bool {
+  @whole.value() * bottom <= top < (@whole.value() + 1) * bottom
+    and @is_exact == (@whole.value() * bottom == top)
 }

@@ -1,28 +1,55 @@
 // Encloses a number between two fractions of bounds, without expanding it.
 
 import big { Integer, Nat }
-import ./bound { Bound, Quotient, Rounding }
+import ./bound { Bound, Direction, Quotient, Rounding }
+import ./decimals { excess, is_bound, ten_to }
 import ./exponent { Exponent, Positive }
-import ./order
+import ./order { common_scale }
+import ./proofs/powers
 import ./root
-import ./terms as lists { Term }
+import ./terms as lists { Term, are_whole, product }
+
+part proofs/estimate
 
 // A root of the whole number that these terms multiply out to.
 data Radical { terms: List<Term>, degree: Positive }
 
 // A number as one product of radicals over another, so that a denominator which many exponents
 // share takes just one root.
-pub type Radicals { top: List<Radical>, bottom: List<Radical> }
+pub type Radicals {
+  top: List<Radical>,
+  bottom: List<Radical>,
+  pub readonly terms: ProofOnly<List<Term>>,
+}
+  claim are_radicals(@top, common_scale(@terms, []))
+    and are_radicals(@bottom, common_scale(@terms, []))
+  claim product(@terms, common_scale(@terms, [])) * value_of(@bottom, common_scale(@terms, []))
+    == product(@terms, -common_scale(@terms, [])) * value_of(@top, common_scale(@terms, []))
 
 pub fn Radicals.of(terms: [Term]) -> Radicals {
+  claim result.terms == terms
+
   sides = order.cancel(terms, [])
-  Radicals { top: split_by_degree(sides.left), bottom: split_by_degree(sides.right) }
+  scale: ProofOnly<Scale> = proof_only(Scale { value: common_scale(terms, []) })
+  Radicals {
+    top: split_by_degree(sides.left, scale),
+    bottom: split_by_degree(sides.right, scale),
+    terms: proof_only(terms),
+  }
 }
 
 // A side's terms are already in order of their denominators.
-fn split_by_degree(side: [Term]) -> List<Radical> {
+fn split_by_degree(side: [Term], scale: ProofOnly<Scale>) -> List<Radical> {
+  proved require scale.value >= 1, order.is_side(side, scale.value)
+  claim are_radicals(result, scale.value)
+    and value_of(result, scale.value) == product(side, scale.value)
+
   var radicals = List<Radical>(), start = 0
   while start < side.size {
+    invariant 0 <= start <= side.size and are_radicals(radicals, scale.value)
+    invariant value_of(radicals, scale.value) == product(side[..start], scale.value)
+    decreases side.size - start
+
     degree = side[start].exponent.denominator
     var end = start + 1
     while end < side.size and side[end].exponent.denominator == degree { end += 1 }
@@ -31,6 +58,8 @@ fn split_by_degree(side: [Term]) -> List<Radical> {
       exponent: Exponent.from_int(term.exponent.numerator),
     })
 
+    proof run_is_one_root(terms, side[start..end], degree, scale.value)
+    proof lists.product_of_parts(side[..end], start, scale.value)
     radicals.push(Radical { terms, degree })
     start = end
   }
@@ -42,10 +71,26 @@ fn split_by_degree(side: [Term]) -> List<Radical> {
 pub data Estimate { top: Bound, bottom: Bound, rounding: Rounding }
 
 pub fn Radicals.estimate(self, rounding: Rounding) -> Estimate {
+  claim result.rounding == rounding and result.bounds(@terms, 0)
+
+  scale: ProofOnly<Scale> = proof_only(Scale { value: common_scale(@terms, []) })
+  top = enclose(@top, rounding, scale)
+  bottom = enclose(@bottom, rounding.opposite(), scale)
+  proof halves_make_a_bound(
+    @terms,
+    rounding.direction,
+    top.value(),
+    bottom.value(),
+    value_of(@top, scale.value),
+    value_of(@bottom, scale.value),
+    Int(2).power(@top.size * rounding.bits),
+    Int(2).power(@bottom.size * rounding.bits),
+  )
+
   // Each root comes multiplied by 2^bits, which the other half of the fraction has to match.
   Estimate {
-    top: enclose(@top, rounding).shl(extra_bits(@bottom, rounding.bits)),
-    bottom: enclose(@bottom, rounding.opposite()).shl(extra_bits(@top, rounding.bits)),
+    top: top.shl(extra_bits(@bottom, rounding.bits)),
+    bottom: bottom.shl(extra_bits(@top, rounding.bits)),
     rounding,
   }
 }
@@ -55,11 +100,50 @@ fn extra_bits(radicals: [Radical], bits: Size) -> Nat {
 }
 
 // Bounds the product of the radicals, times 2^bits for each.
-fn enclose(radicals: [Radical], rounding: Rounding) -> Bound {
+fn enclose(radicals: [Radical], rounding: Rounding, scale: ProofOnly<Scale>) -> Bound {
+  proved require scale.value >= 1, are_radicals(radicals, scale.value)
+  spec n = scale.value
+  spec direction = rounding.direction
+
+  claim direction.holds(
+    result.value().power(n),
+    value_of(radicals, n) * extra_factor(radicals.size, rounding.bits, n),
+  )
+
   var total = Bound.exactly(1)
-  for radical in radicals {
+  proof powers.of_one(n)
+  for at, radical in radicals {
+    invariant direction.holds(
+      total.value().power(n),
+      value_of(radicals[..at], n) * extra_factor(at, rounding.bits, n),
+    )
+
     radicand = order.enclose(radical.terms, 0, rounding)
-    total = total.times(root.scaled_root(radicand, radical.degree, rounding), rounding)
+    factor = root.scaled_root(radicand, radical.degree, rounding)
+    spec before = total.value()
+    total = total.times(factor, rounding)
+    spec exact = product(radical.terms, 1)
+    proof whole_terms_need_no_rounding(radical.terms, direction)
+    proof root_holds_at_scale(
+      direction,
+      factor.value(),
+      radicand.value(),
+      exact,
+      radical.degree,
+      rounding.bits,
+      n,
+    )
+    proof one_more_root(
+      direction,
+      before,
+      factor.value(),
+      total.value(),
+      value_of(radicals[..at], n),
+      exact.power(n / radical.degree),
+      at,
+      rounding.bits,
+      n,
+    )
   }
 
   total
@@ -90,6 +174,8 @@ pub fn work_for_products(count: Int, bits: Size) -> Int {
 
 // Multiplies by 10^places. A negative power goes on the bottom.
 pub fn Estimate.shifted(self, places: Integer) -> Estimate {
+  claim result.is_shifted(self, places.value())
+
   if places.negative {
     Estimate { ..self, bottom: times_ten_to(@bottom, places.magnitude, @rounding.opposite()) }
   } else {
@@ -98,11 +184,23 @@ pub fn Estimate.shifted(self, places: Integer) -> Estimate {
 }
 
 fn times_ten_to(factor: Bound, power: Nat, rounding: Rounding) -> Bound {
-  factor.times(Bound.exactly(10).pow(power, rounding), rounding)
+  claim rounding.direction.holds(result.value(), factor.value() * ten_to(power.value()))
+
+  tens = Bound.exactly(10).pow(power, rounding)
+  proof bound.products_hold(
+    rounding.direction,
+    factor.value(),
+    factor.value(),
+    tens.value(),
+    ten_to(power.value()),
+  )
+  factor.times(tens, rounding)
 }
 
 // Divides twice the fraction out. Returns none if that's far longer than the estimate's precision.
 pub fn Estimate.halves(self) -> Quotient? {
+  claim if result is some(halves) { halves.is_of(2 * @top.value(), @bottom.value()) }
+
   @top.shl(Nat.from_u64(1)).divided_by(@bottom, @rounding.bits)
 }
 
@@ -111,14 +209,46 @@ const log_of_2: i128 = 102_435_199_438_739_363_750_012_109_250_103_232_700
 
 // Returns the highest power of ten that the fraction surely reaches, if it's a lower bound. That's
 // the power of the number's first digit, or one less if the number is barely over it.
-pub fn Estimate.power_reached(self) -> Integer {
+pub fn Estimate.power_reached(self, terms: ProofOnly<List<Term>>) -> Integer {
+  proved require @rounding.direction == :down, @bounds(terms, 0)
+  claim excess(terms, ten_to(result.value()), ten_to(-result.value())) >= 0
+
   bits = @top.bit_length().to_integer().sub(@bottom.bit_length().to_integer())
   guess = bits.mul(Integer.from_i128(log_of_2)).shr(128)
   for change in reverse -1..2 {
     power = guess.add_int(change)
     scaled = @shifted(power.neg())
-    if not scaled.top.is_below(scaled.bottom) { return power }
+    if scaled.top.is_below(scaled.bottom) { continue }
+    spec (up, down) = (ten_to(power.value()), ten_to(-power.value()))
+    proof shifting_keeps_bound(terms, self, scaled, -power.value())
+    proof decimals.lower_fraction_is_reached(
+      terms,
+      up,
+      down,
+      scaled.top.value() * up,
+      scaled.bottom.value() * down,
+    )
+    return power
   }
 
   panic("the lengths give the fraction to within a factor of 2")
+}
+
+// The claims are written in terms of these definitions.
+
+// Whether this is on the side that it says of the number times 10^places.
+pub spec fn Estimate.bounds(self, terms: [Term], places: Int) -> Bool {
+  is_bound(
+    terms,
+    @rounding.direction,
+    @top.value() * ten_to(-places),
+    @bottom.value() * ten_to(places),
+  )
+}
+
+pub spec fn Estimate.is_shifted(self, before: Estimate, places: Int) -> Bool {
+  @rounding == before.rounding
+    and @rounding.direction.holds(@top.value(), before.top.value() * ten_to(places))
+    and @rounding.direction.opposite()
+      .holds(@bottom.value(), before.bottom.value() * ten_to(-places))
 }

@@ -24,14 +24,16 @@ test "the estimates of a whole number are on either side of it" {
   expect estimate_of(terms, :up).shifted(places).halves()?.whole == Nat.from_u64(2)
 }
 
+fn power_of(terms: [Term]) -> Integer { estimate_of(terms, :down).power_reached(proof_only(terms)) }
+
 test "the power of ten is that of the first digit" (count: i8) {
   if count == 0 { return }
   digits = Nat.from_u64(3).pow(Int(count).abs()).decimal().size
-  power = estimate_of([term(3, count)], :down).power_reached()
+  power = power_of([term(3, count)])
   expect power == Integer.from_int(if count > 0 { digits - 1 } else { -digits })
 }
 
 test "the power of ten can outgrow an Int" {
-  power = estimate_of([term(1_000_003, Int.max_value())], :down).power_reached()
+  power = power_of([term(1_000_003, Int.max_value())])
   expect "{power}" == "55340244238089369850"
 }

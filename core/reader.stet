@@ -33,7 +33,7 @@ pub data Answer { digits: Nat, places: Integer }
 pub fn Reader.of(terms: [Term]) -> Reader {
   radicals = Radicals.of(terms)
   rough = enclose(radicals, first_bits)
-  power = rough.low.power_reached()
+  power = rough.low.power_reached(proof_only(terms))
   Reader { radicals, exact_places: span.exact_places(terms), rough, power }
 }
 

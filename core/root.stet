@@ -15,6 +15,11 @@ const ln_2 = 3_196_577_161_300_663_914
 
 // Bounds the root times 2^bits, since a Bound is an integer. The radicand has to be 1 or more.
 pub fn scaled_root(radicand: Bound, degree: Positive, rounding: Rounding) -> Bound {
+  claim rounding.direction.holds(
+    result.value().power(degree),
+    radicand.value() * Int(2).power(degree * rounding.bits),
+  )
+
   exponent = Nat.from_u64(u64(degree))
   scaled = radicand.shl(exponent.mul(Nat.from_u64(u64(rounding.bits))))
   if degree == 1 { return scaled }
@@ -67,7 +72,7 @@ fn newton_step(root: Bound, radicand: Bound, degree: Positive, bits: Size) -> In
   divide(stretched.whole.to_integer().sub(mantissa), degree)
 }
 
-fn moved(root: Bound, step: Integer) -> Bound {
+fn moved(take root: Bound, step: Integer) -> Bound {
   Bound { mantissa: root.mantissa.to_integer().add(step).magnitude, shift: root.shift }
 }
 

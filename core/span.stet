@@ -22,12 +22,12 @@ fn mark_of(halves: Quotient) -> Nat {
 
 // Narrows the span of a number that's known to be exactly a whole or a half. No precision would
 // settle one otherwise, since its bounds stay on either side of it.
-pub fn Span.on_halves(self) -> Span {
+pub fn Span.on_halves(take self) -> Span {
   Span { places: @places, low: @low.add(Nat.from_u64(1)).shr(1).shl(1), high: @high.shr(1).shl(1) }
 }
 
 // Drops places until the lowest digits that it could round to are no more than `count`.
-pub fn Span.shortened(self, mode: Mode, count: Size) -> Span {
+pub fn Span.shortened(take self, mode: Mode, count: Size) -> Span {
   var span = self
   while is_longer(round(span.low, mode), count) {
     span = Span { places: span.places.sub_int(1), low: tenth(span.low), high: tenth(span.high) }

@@ -21,3 +21,12 @@ pub proof fn powers_hold(direction: Direction, estimate: Int, exact: Int, n: Int
   require direction.holds(estimate, exact)
   claim direction.holds(estimate.power(n), exact.power(n))
 }
+
+proof fn quotient_ignores_factor(top: Int, bottom: Int, factor: Int) {
+  require top >= 0, bottom >= 1, factor >= 1
+
+  spec whole = top / bottom
+
+  claim whole * (bottom * factor) <= top * factor < (whole + 1) * (bottom * factor)
+  claim (top % bottom == 0) == (whole * (bottom * factor) == top * factor)
+}

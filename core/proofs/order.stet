@@ -3,7 +3,7 @@
 
 part of order
 
-spec fn has_no_negatives(terms: [Term]) -> Bool {
+pub spec fn has_no_negatives(terms: [Term]) -> Bool {
   every term in terms { term.exponent.numerator >= 0 }
 }
 
@@ -11,12 +11,12 @@ spec fn clears(scale: Int, terms: [Term]) -> Bool {
   every term in terms { scale % term.exponent.denominator == 0 }
 }
 
-spec fn is_side(terms: [Term], scale: Int) -> Bool {
+pub spec fn is_side(terms: [Term], scale: Int) -> Bool {
   has_no_negatives(terms) and clears(scale, terms)
 }
 
 // Whether a/b is left/right, once each is raised to the power `scale`.
-spec fn have_same_ratio(a: [Term], b: [Term], left: [Term], right: [Term], scale: Int) -> Bool {
+pub spec fn have_same_ratio(a: [Term], b: [Term], left: [Term], right: [Term], scale: Int) -> Bool {
   product(a, scale) * product(b, -scale) * product(right, scale)
     == product(b, scale) * product(a, -scale) * product(left, scale)
 }
@@ -27,7 +27,7 @@ spec fn rounded(exponent: Exponent, unit: Int, direction: Direction) -> Int {
     + if direction == :up and top % exponent.denominator != 0 { 1 } else { 0 }
 }
 
-spec fn rounded_product(terms: [Term], unit: Int, direction: Direction) -> Int {
+pub spec fn rounded_product(terms: [Term], unit: Int, direction: Direction) -> Int {
   claim result >= 1
 
   last = terms.last() else return 1

@@ -1,0 +1,71 @@
+// A number is ordered against fractions as a real number would be.
+
+part of decimals
+
+// A number that reaches c/d also reaches a/b, if that's no larger.
+pub proof fn lower_fraction_is_reached(terms: [Term], a: Int, b: Int, c: Int, d: Int) {
+  require a >= 0, b >= 1, c >= 0, d >= 1, a * d <= c * b
+  claim if excess(terms, c, d) >= 0 { excess(terms, a, b) >= 0 }
+  claim if excess(terms, c, d) > 0 { excess(terms, a, b) > 0 }
+  claim if excess(terms, c, d) >= 0 and a * d < c * b { excess(terms, a, b) > 0 }
+
+  spec scale = common_scale(terms, [])
+  power_of_product(a, d, scale)
+  power_of_product(c, b, scale)
+  power_grows_with_base(a * d, c * b, scale)
+  if a * d < c * b { powers.grows_strictly(a * d, c * b, scale) }
+  order_is_transitive(
+    product(terms, scale),
+    product(terms, -scale),
+    a.power(scale),
+    b.power(scale),
+    c.power(scale),
+    d.power(scale),
+  )
+}
+
+proof fn order_is_transitive(top: Int, bottom: Int, a: Int, b: Int, c: Int, d: Int) {
+  require bottom >= 1, b >= 1, d >= 1, a * d <= c * b
+  claim if top * d >= c * bottom { top * b >= a * bottom }
+  claim if top * d > c * bottom { top * b > a * bottom }
+  claim if top * d >= c * bottom and a * d < c * b { top * b > a * bottom }
+
+  prove (top * b - a * bottom) * d == (top * d - c * bottom) * b + (c * b - a * d) * bottom
+}
+
+pub proof fn zero_is_exceeded(terms: [Term], bottom: Int) {
+  require bottom >= 1
+  claim excess(terms, 0, bottom) > 0
+}
+
+// A bound still holds when both halves are multiplied by a factor, and then rounded outward.
+pub proof fn bound_can_be_scaled(
+  terms: [Term],
+  direction: Direction,
+  top: Int,
+  bottom: Int,
+  factor: Int,
+  new_top: Int,
+  new_bottom: Int,
+) {
+  require is_bound(terms, direction, top, bottom), factor >= 1
+  require direction.holds(new_top, top * factor)
+  require direction.opposite().holds(new_bottom, bottom * factor)
+  claim is_bound(terms, direction, new_top, new_bottom)
+
+  spec scale = common_scale(terms, [])
+  power_of_product(top, factor, scale)
+  power_of_product(bottom, factor, scale)
+  prove excess(terms, top * factor, bottom * factor)
+    == excess(terms, top, bottom) * factor.power(scale)
+  bound.powers_hold(direction, new_top, top * factor, scale)
+  bound.powers_hold(direction.opposite(), new_bottom, bottom * factor, scale)
+  prove direction.holds(
+    new_top.power(scale) * product(terms, -scale),
+    (top * factor).power(scale) * product(terms, -scale),
+  )
+  prove direction.opposite().holds(
+    product(terms, scale) * new_bottom.power(scale),
+    product(terms, scale) * (bottom * factor).power(scale),
+  )
+}
