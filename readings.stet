@@ -54,12 +54,24 @@ pub fn Factored.to_scientific(
   max_work: Size = default_max_work,
   max_digits: Size = default_max_digits,
 ) -> Reading<Scientific> fails Problem {
+  claim fails == (digits < 1 or digits > max_digits)
+  claim if succeeds and result is :settled(it) {
+    is_scientific(@terms, digits, rounding, it.digits.value(), it.power.value())
+  }
+
   check_at_least("digits", digits, 1)
   if digits > max_digits { fail :too_many_digits(max_digits) }
   number = Reader.of(@terms)
   after_point = Integer.from_int(digits - 1)
   request = Request { places: after_point.sub(number.power), mode: rounding, most_digits: digits }
   answer = number.read(request, max_work) else return :undecided
+  proof decimals.fitting_digits_are_scientific(
+    @terms,
+    digits,
+    rounding,
+    answer.digits.value(),
+    answer.places.value(),
+  )
   :settled(Scientific { digits: answer.digits, power: after_point.sub(answer.places) })
 }
 
@@ -71,10 +83,22 @@ pub fn Factored.to_fixed(
   max_work: Size = default_max_work,
   max_digits: Size = default_max_digits,
 ) -> Reading<Fixed> fails Problem {
+  claim if succeeds and result is :settled(it) {
+    it.places == places and is_rounded(@terms, places, rounding, it.digits.value())
+  }
+
+  // What's given is short enough, and what's refused is too long.
+  claim if succeeds { 0 <= places < max_digits }
+  claim if succeeds and result is :settled(it) { it.digits.value() < ten_to(max_digits) }
+  claim if fails and 0 <= places < max_digits {
+    rounds_to_at_least(@terms, places, rounding, ten_to(max_digits))
+  }
+
   check_at_least("places", places, 0)
   if places >= max_digits { fail :too_many_digits(max_digits) }
   number = Reader.of(@terms)
   if number.power.compare(Integer.from_int(max_digits - places)) >= 0 {
+    proof decimals.power_gives_length(@terms, number.power.value(), places, rounding, max_digits)
     fail :too_many_digits(max_digits)
   }
 
@@ -86,6 +110,11 @@ pub fn Factored.to_fixed(
 
 // Returns how many decimal digits a whole number has.
 pub fn Factored.digit_count(self, max_work: Size = default_max_work) -> Reading<Nat> fails Problem {
+  claim succeeds == @is_whole()
+  claim if succeeds and result is :settled(count) {
+    ten_to(count.value() - 1) <= product(@terms, 1) < ten_to(count.value())
+  }
+
   if not @is_whole() { fail :not_whole }
   number = Reader.of(@terms)
 
@@ -94,6 +123,9 @@ pub fn Factored.digit_count(self, max_work: Size = default_max_work) -> Reading<
   request = Request { places: least.neg(), mode: :down }
   left = (number.read(request, max_work) else return :undecided).digits
   if span.is_longer(left, 1) { panic("the power of ten is at most one too low") }
+  prove ten_to(1) == 10
+  proof decimals.places_can_be_added(@terms, -least.value(), 2, 1)
+  proof decimals.power_gives_digit_count(@terms, least.value() - if left.is_zero() { 1 } else { 0 })
   :settled(least.add_int(if left.is_zero() { 0 } else { 1 }).magnitude)
 }
 

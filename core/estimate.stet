@@ -211,7 +211,7 @@ const log_of_2: i128 = 102_435_199_438_739_363_750_012_109_250_103_232_700
 // the power of the number's first digit, or one less if the number is barely over it.
 pub fn Estimate.power_reached(self, terms: ProofOnly<List<Term>>) -> Integer {
   proved require @rounding.direction == :down, @bounds(terms, 0)
-  claim excess(terms, ten_to(result.value()), ten_to(-result.value())) >= 0
+  claim decimals.versus(terms, -result.value(), 2) >= 0
 
   bits = @top.bit_length().to_integer().sub(@bottom.bit_length().to_integer())
   guess = bits.mul(Integer.from_i128(log_of_2)).shr(128)
@@ -223,8 +223,8 @@ pub fn Estimate.power_reached(self, terms: ProofOnly<List<Term>>) -> Integer {
     proof shifting_keeps_bound(terms, self, scaled, -power.value())
     proof decimals.lower_fraction_is_reached(
       terms,
-      up,
-      down,
+      2 * up,
+      2 * down,
       scaled.top.value() * up,
       scaled.bottom.value() * down,
     )

@@ -4,10 +4,11 @@
 // the same digits. No other evidence counts, so it never guesses.
 
 import big { Integer, Nat }
-import ./bound { Rounding }
+import ./bound { Quotient, Rounding }
+import ./decimals { halves_in, is_rounded, rounds_to_at_least, ten_to, versus }
 import ./estimate { Estimate, Radicals, work_for_products }
 import ./span { Mode, Span }
-import ./terms as lists { Term }
+import ./terms as lists { Term, is_canonical }
 
 // The precision of the first round, which doesn't count toward the work limit. An exponent of up to
 // 2^63 uses up about 64 of these bits, and 20 digits take 67 more.
@@ -20,17 +21,26 @@ pub type Reader {
   rough: Enclosure,
   pub readonly power: Integer,  // The power of ten of the first digit, or rarely one less.
 }
+  claim @rough.holds(@terms()) and versus(@terms(), -@power.value(), 2) >= 0
+  claim if @exact_places is some(places) {
+    versus(@terms(), places, halves_in(@terms(), places)) == 0
+  }
 
 data Enclosure { low: Estimate, high: Estimate }
 
+pub type DigitCount = Size where it >= 1
+
 // Asks for the digits of the number times 10^places, which may be negative. If there would be more
 // than `most_digits`, it gets fewer places.
-pub data Request { places: Integer, mode: Mode, most_digits: Size? = none }
+pub data Request { places: Integer, mode: Mode, most_digits: DigitCount? = none }
 
 // The number digits / 10^places.
 pub data Answer { digits: Nat, places: Integer }
 
 pub fn Reader.of(terms: [Term]) -> Reader {
+  proved require is_canonical(terms)
+  claim result.terms() == terms
+
   radicals = Radicals.of(terms)
   rough = enclose(radicals, first_bits)
   power = rough.low.power_reached(proof_only(terms))
@@ -39,12 +49,16 @@ pub fn Reader.of(terms: [Term]) -> Reader {
 
 // Returns none if that can't be settled within max_work.
 pub fn Reader.read(self, request: Request, max_work: Size) -> Answer? {
+  claim if result is some(answer) { answer.is_right(@terms(), request) }
+
   @try_round(@rough, request) else @refine(request, max_work)
 }
 
 // Makes ever finer rounds after the first, for as long as they fit in max_work. A round whose
 // precision isn't even a Size is over any limit.
 fn Reader.refine(self, request: Request, max_work: Size) -> Answer? {
+  claim if result is some(answer) { answer.is_right(@terms(), request) }
+
   length = @power.add(request.places).add_int(2)
   digits = if length.negative { 0 } else { try length.to_int() }
   var bits = try Size.of(first_bits + max(i128(digits) * 10 / 3, first_bits)), work_left = max_work
@@ -60,6 +74,8 @@ fn Reader.refine(self, request: Request, max_work: Size) -> Answer? {
 }
 
 fn enclose(radicals: Radicals, bits: Size) -> Enclosure {
+  claim result.holds(radicals.terms)
+
   Enclosure {
     low: radicals.estimate(Rounding { direction: :down, bits }),
     high: radicals.estimate(Rounding { direction: :up, bits }),
@@ -68,16 +84,58 @@ fn enclose(radicals: Radicals, bits: Size) -> Enclosure {
 
 // Returns none if the enclosure is too wide to say.
 fn Reader.try_round(self, enclosure: Enclosure, request: Request) -> Answer? {
-  low = try enclosure.low.shifted(request.places).halves()
-  high = try enclosure.high.shifted(request.places).halves()
+  proved require enclosure.holds(@terms())
+  claim if result is some(answer) { answer.is_right(@terms(), request) }
+
+  low = try halves_at(enclosure.low, request.places, @radicals.terms)
+  high = try halves_at(enclosure.high, request.places, @radicals.terms)
   var found = Span.between(low, high, request.places)
-  if @is_exact_at(request.places) { found = found.on_halves() }
-  if request.most_digits is some(count) { found = found.shortened(request.mode, count) }
-  Answer { digits: try found.rounded(request.mode), places: found.places }
+  if @exact_places is some(fewest) and request.places.compare(Integer.from_int(fewest)) >= 0 {
+    spec wider = found
+    found = found.on_halves()
+    proof span.exact_number_is_on_halves(@terms(), wider, found, fewest)
+  }
+
+  if request.most_digits is some(count) {
+    found = found.shortened(request.mode, count, @radicals.terms)
+  }
+
+  digits = try found.rounded(request.mode)
+  proof span.marks_give_digits(
+    @terms(),
+    found.places.value(),
+    request.mode,
+    found.low.value(),
+    found.high.value(),
+    digits.value(),
+  )
+  Answer { digits, places: found.places }
 }
 
-fn Reader.is_exact_at(self, places: Integer) -> Bool {
-  @exact_places is some(fewest) and places.compare(Integer.from_int(fewest)) >= 0
+fn halves_at(side: Estimate, places: Integer, terms: ProofOnly<List<Term>>) -> Quotient? {
+  proved require side.bounds(terms, 0)
+  claim if result is some(halves) {
+    spec mark = 2 * halves.whole.value() + if halves.is_exact { 0 } else { 1 }
+    if side.rounding.direction == :down {
+      decimals.reaches(terms, places.value(), mark)
+    } else {
+      not decimals.reaches(terms, places.value(), mark + 1)
+    }
+  }
+
+  shifted = side.shifted(places)
+  halves = try shifted.halves()
+  proof estimate.shifting_keeps_bound(terms, side, shifted, places.value())
+  proof decimals.bound_gives_mark(
+    terms,
+    places.value(),
+    side.rounding.direction,
+    shifted.top.value(),
+    shifted.bottom.value(),
+    halves.whole.value(),
+    halves.is_exact,
+  )
+  halves
 }
 
 // Estimates how many words a round multiplies. Each of its two estimates is raised by a power of
@@ -85,4 +143,25 @@ fn Reader.is_exact_at(self, places: Integer) -> Bool {
 fn Reader.work_for(self, request: Request, bits: Size) -> Int {
   to_finish = work_for_products(2 * request.places.magnitude.bit_length() + 3, bits)
   @radicals.work_for(bits).saturating_add(to_finish).saturating_mul(2)
+}
+
+// The claims are written in terms of these definitions.
+
+pub spec fn Reader.terms(self) -> [Term] { @radicals.terms }
+
+spec fn Enclosure.holds(self, terms: [Term]) -> Bool {
+  @low.rounding.direction == :down
+    and @low.bounds(terms, 0)
+    and @high.rounding.direction == :up
+    and @high.bounds(terms, 0)
+}
+
+pub spec fn Answer.is_right(self, terms: [Term], request: Request) -> Bool {
+  places = @places.value()
+  is_rounded(terms, places, request.mode, @digits.value()) and match request.most_digits {
+    none => places == request.places.value()
+    some(count) => @digits.value() < ten_to(count)
+      and (places == request.places.value()
+        or rounds_to_at_least(terms, places + 1, request.mode, ten_to(count)))
+  }
 }

@@ -27,12 +27,12 @@ test "a span is settled only if it's all on one side of where rounding changes" 
 
 test "a carry drops a place, and rounds just once" {
   // Between 9.5 and 10.
-  carried = span_of(39, 39).shortened(:nearest, 1)
+  carried = span_of(39, 39).shortened(:nearest, 1, proof_only([]))
   expect carried.places == Integer.from_int(-1) and carried.rounded(:nearest) == Nat.from_u64(1)
-  expect span_of(39, 39).shortened(:down, 1) == span_of(39, 39)
+  expect span_of(39, 39).shortened(:down, 1, proof_only([])) == span_of(39, 39)
 
   // Between 14.5 and 15, which rounding twice would make 2.
-  expect span_of(59, 59).shortened(:nearest, 1).rounded(:nearest) == Nat.from_u64(1)
+  expect span_of(59, 59).shortened(:nearest, 1, proof_only([])).rounded(:nearest) == Nat.from_u64(1)
 }
 
 fn places_of(powers: [(Int, Int)]) -> Int? {

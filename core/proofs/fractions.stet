@@ -33,11 +33,6 @@ proof fn order_is_transitive(top: Int, bottom: Int, a: Int, b: Int, c: Int, d: I
   prove (top * b - a * bottom) * d == (top * d - c * bottom) * b + (c * b - a * d) * bottom
 }
 
-pub proof fn zero_is_exceeded(terms: [Term], bottom: Int) {
-  require bottom >= 1
-  claim excess(terms, 0, bottom) > 0
-}
-
 // A bound still holds when both halves are multiplied by a factor, and then rounded outward.
 pub proof fn bound_can_be_scaled(
   terms: [Term],

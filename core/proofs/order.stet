@@ -83,7 +83,7 @@ pub proof fn unordered_lists_are_identical(a: [Term], b: [Term]) {
   terms.has_one_list(a, b)
 }
 
-proof fn integers_need_no_scale(terms: [Term]) {
+pub proof fn integers_need_no_scale(terms: [Term]) {
   require are_integers(terms)
   claim product_of_denominators(terms) == 1
 }

@@ -1,0 +1,182 @@
+// How rounding at one decimal place relates to the number, and to rounding at another.
+
+part of decimals
+
+pub proof fn fewer_halves_are_exceeded(terms: [Term], places: Int, fewer: Int, more: Int) {
+  about versus(terms, places, fewer), versus(terms, places, more)
+  claim if fewer < more and versus(terms, places, more) >= 0 { versus(terms, places, fewer) > 0 }
+
+  if 0 < fewer < more {
+    spec (up, down) = (2 * ten_to(places), ten_to(-places))
+    prove fewer * down * up < more * down * up
+    lower_fraction_is_reached(terms, fewer * down, up, more * down, up)
+  }
+}
+
+// Adding places to the number, and as many zeros to the halves, keeps their order.
+pub proof fn places_can_be_added(terms: [Term], places: Int, halves: Int, added: Int) {
+  require added >= 0
+
+  spec before = versus(terms, places, halves)
+  spec after = versus(terms, places + added, halves * ten_to(added))
+
+  claim (after > 0) == (before > 0) and (after < 0) == (before < 0)
+
+  if halves > 0 {
+    spec (a, b) = (halves * ten_to(-places), 2 * ten_to(places))
+    spec (c, d) = (halves * ten_to(added) * ten_to(-(places + added)), 2 * ten_to(places + added))
+    powers.signed_sum(10, places, added)
+    prove ten_to(places + added) * ten_to(-places)
+      == ten_to(places) * ten_to(added) * ten_to(-(places + added))
+    prove a * d == c * b
+    lower_fraction_is_reached(terms, a, b, c, d)
+    lower_fraction_is_reached(terms, c, d, a, b)
+  }
+}
+
+// A bound that's some whole halves, and perhaps a little more, holds the number to that mark.
+pub proof fn bound_gives_mark(
+  terms: [Term],
+  places: Int,
+  direction: Direction,
+  top: Int,
+  bottom: Int,
+  halves: Int,
+  is_exact: Bool,
+) {
+  require top >= 0, bottom >= 0, halves >= 0
+  require is_bound(terms, direction, top * ten_to(-places), bottom * ten_to(places))
+  require halves * bottom <= 2 * top < (halves + 1) * bottom,
+    is_exact == (halves * bottom == 2 * top)
+
+  spec mark = 2 * halves + if is_exact { 0 } else { 1 }
+
+  claim if direction == :down {
+    reaches(terms, places, mark)
+  } else {
+    not reaches(terms, places, mark + 1)
+  }
+
+  spec (up, down) = (ten_to(places), ten_to(-places))
+  prove bottom >= 1
+  if direction == :down {
+    prove halves * down * (bottom * up) <= top * down * (2 * up)
+    prove is_exact or halves * down * (bottom * up) < top * down * (2 * up)
+    lower_fraction_is_reached(terms, halves * down, 2 * up, top * down, bottom * up)
+  } else if is_exact {
+    prove halves >= 1
+    lower_fraction_is_reached(terms, top * down, bottom * up, halves * down, 2 * up)
+  } else {
+    prove top * down * (2 * up) < (halves + 1) * down * (bottom * up)
+    lower_fraction_is_reached(terms, top * down, bottom * up, (halves + 1) * down, 2 * up)
+  }
+}
+
+// Whatever has more than `count` digits before rounding still has afterward.
+pub proof fn power_gives_length(terms: [Term], power: Int, places: Int, mode: Mode, count: Int) {
+  require versus(terms, -power, 2) >= 0, 0 <= count <= power + places
+  claim rounds_to_at_least(terms, places, mode, ten_to(count))
+
+  places_can_be_added(terms, -power, 2, power + places)
+  power_grows_with_exponent(10, count, power + places)
+}
+
+// The right digits are those at the most places that leave no more than `count` of them.
+pub proof fn fitting_digits_are_scientific(
+  terms: [Term],
+  count: Int,
+  mode: Mode,
+  digits: Int,
+  places: Int,
+) {
+  require count >= 1, digits >= 0, digits < ten_to(count), is_rounded(terms, places, mode, digits)
+  require versus(terms, places - (count - 1), 2) >= 0
+    or rounds_to_at_least(terms, places + 1, mode, ten_to(count))
+  claim is_scientific(terms, count, mode, digits, count - 1 - places)
+
+  spec power = count - 1 - places
+  spec least = ten_to(count - 1)
+  prove ten_to(count) == 10 * least and ten_to(1) == 10
+  places_can_be_added(terms, -power, 2, count - 1)
+  if versus(terms, places, 2 * least) >= 0 {
+    places_can_be_added(terms, -power, 20, count - 1)
+    prove digits >= least
+    prove has_power(terms, power)
+  } else {
+    // The number is just short of a power of ten, and carries.
+    places_can_be_added(terms, places, 2 * least, 1)
+    places_can_be_added(terms, places, 2 * least - 1, 1)
+    places_can_be_added(terms, 1 - power, 2, count - 1)
+    places_can_be_added(terms, 1 - power, 20, count - 1)
+    prove versus(terms, places + 1, 20 * least - 2) > 0
+    prove versus(terms, places, 2 * least - 1) > 0 and mode != :down
+    prove digits == least
+    prove has_power(terms, power - 1)
+    prove is_rounded(terms, places + 1, mode, ten_to(count))
+  }
+}
+
+// For an integer or a fraction, `versus` is ordinary cross-multiplying.
+pub proof fn versus_of_fraction(terms: [Term], places: Int, halves: Int) {
+  require lists.are_integers(terms), halves >= 1
+  claim versus(terms, places, halves)
+    == 2 * product(terms, 1) * ten_to(places) - halves * product(terms, -1) * ten_to(-places)
+
+  order.integers_need_no_scale(terms)
+  prove common_scale(terms, []) == 1
+  prove excess(terms, halves * ten_to(-places), 2 * ten_to(places))
+    == product(terms, 1) * (2 * ten_to(places)).power(1)
+      - (halves * ten_to(-places)).power(1) * product(terms, -1)
+}
+
+pub proof fn power_gives_digit_count(terms: [Term], power: Int) {
+  require lists.are_whole(terms), has_power(terms, power)
+  claim power >= 0 and ten_to(power) <= product(terms, 1) < ten_to(power + 1)
+
+  versus_of_fraction(terms, -power, 2)
+  versus_of_fraction(terms, -power, 20)
+  prove power >= 0 by {
+    if power < 0 { power_grows_with_exponent(10, 0, -power) }
+  }
+}
+
+// How many halves a fraction has at these places, rounded down.
+pub spec fn halves_in(terms: [Term], places: Int) -> Int {
+  opaque
+
+  2 * product(terms, 1) * ten_to(places) / (product(terms, -1) * ten_to(-places))
+}
+
+// A fraction ends once its places have made up for its denominator's twos and fives.
+pub proof fn twos_and_fives_end(terms: [Term], twos: Int, fives: Int, rest: Int, places: Int) {
+  require lists.are_integers(terms), rest >= 1, twos + places >= -1, fives + places >= 0
+  require product(terms, 1) == Int(2).power(twos) * Int(5).power(fives) * rest
+  require product(terms, -1) == Int(2).power(-twos) * Int(5).power(-fives)
+  claim versus(terms, places, halves_in(terms, places)) == 0
+
+  spec (two, five) = (Int(2).power(twos + places + 1), Int(5).power(fives + places))
+  spec halves = two * five * rest
+  powers.signed_sum(2, twos, places)
+  powers.signed_sum(5, fives, places)
+  power_of_product(2, 5, places)
+  power_of_product(2, 5, -places)
+  prove 2 * Int(2).power(twos) * Int(2).power(places)
+      == two * Int(2).power(-twos) * Int(2).power(-places) by {
+    cases twos + places == -1
+  }
+
+  prove Int(5).power(fives) * Int(5).power(places)
+    == five * Int(5).power(-fives) * Int(5).power(-places)
+  prove 2 * product(terms, 1) * ten_to(places)
+    == (2 * Int(2).power(twos) * Int(2).power(places))
+      * (Int(5).power(fives) * Int(5).power(places)) * rest
+  prove 2 * product(terms, 1) * ten_to(places) == halves * (product(terms, -1) * ten_to(-places))
+  division_is_unique(
+    2 * product(terms, 1) * ten_to(places),
+    product(terms, -1) * ten_to(-places),
+    halves,
+    0,
+  )
+  prove halves_in(terms, places) == halves
+  versus_of_fraction(terms, places, halves)
+}
