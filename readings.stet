@@ -59,6 +59,11 @@ pub fn Factored.to_scientific(
     is_scientific(@terms, digits, rounding, it.digits.value(), it.power.value())
   }
 
+  // The finer passes are made by one call of `refine`, whose claims hold it to max_work.
+  claim Reader.refine.calls.size <= 1
+  claim before Reader.refine(_, _, limit) { limit == max_work }
+  claim before bound.Bound.times(_, _, kept) { reader.is_affordable(kept.bits, max_work) }
+
   check_at_least("digits", digits, 1)
   if digits > max_digits { fail :too_many_digits(max_digits) }
   number = Reader.of(@terms)
@@ -94,6 +99,11 @@ pub fn Factored.to_fixed(
     rounds_to_at_least(@terms, places, rounding, ten_to(max_digits))
   }
 
+  // The finer passes are made by one call of `refine`, whose claims hold it to max_work.
+  claim Reader.refine.calls.size <= 1
+  claim before Reader.refine(_, _, limit) { limit == max_work }
+  claim before bound.Bound.times(_, _, kept) { reader.is_affordable(kept.bits, max_work) }
+
   check_at_least("places", places, 0)
   if places >= max_digits { fail :too_many_digits(max_digits) }
   number = Reader.of(@terms)
@@ -114,6 +124,11 @@ pub fn Factored.digit_count(self, max_work: Size = default_max_work) -> Reading<
   claim if succeeds and result is :settled(count) {
     ten_to(count.value() - 1) <= product(@terms, 1) < ten_to(count.value())
   }
+
+  // The finer passes are made by one call of `refine`, whose claims hold it to max_work.
+  claim Reader.refine.calls.size <= 1
+  claim before Reader.refine(_, _, limit) { limit == max_work }
+  claim before bound.Bound.times(_, _, kept) { reader.is_affordable(kept.bits, max_work) }
 
   if not @is_whole() { fail :not_whole }
   number = Reader.of(@terms)

@@ -152,3 +152,6 @@ pub spec fn Quotient.is_of(self, top: Int, bottom: Int) -> Bool {
   @whole.value() * bottom <= top < (@whole.value() + 1) * bottom
     and @is_exact == (@whole.value() * bottom == top)
 }
+
+// How many products and quotients of bounds a call has made so far.
+pub spec fn operations() -> Int { Bound.times.calls.size + Bound.divided_by.calls.size }

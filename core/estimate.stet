@@ -1,7 +1,7 @@
 // Encloses a number between two fractions of bounds, without expanding it.
 
 import big { Integer, Nat }
-import ./bound { Bound, Direction, Quotient, Rounding }
+import ./bound { Bound, Direction, Quotient, Rounding, operations }
 import ./decimals { excess, is_bound, ten_to }
 import ./exponent { Exponent, Positive }
 import ./order { common_scale }
@@ -9,7 +9,7 @@ import ./proofs/powers
 import ./root
 import ./terms as lists { Term, are_whole, product }
 
-part proofs/estimate
+part proofs/estimate, proofs/estimate_work
 
 // A root of the whole number that these terms multiply out to.
 data Radical { terms: List<Term>, degree: Positive }
@@ -72,6 +72,8 @@ pub data Estimate { top: Bound, bottom: Bound, rounding: Rounding }
 
 pub fn Radicals.estimate(self, rounding: Rounding) -> Estimate {
   claim result.rounding == rounding and result.bounds(@terms, 0)
+  claim if succeeds { 50 * operations() <= @work(rounding.bits) }
+  claim before Bound.times(_, _, kept) { kept.bits == rounding.bits }
 
   scale: ProofOnly<Scale> = proof_only(Scale { value: common_scale(@terms, []) })
   top = enclose(@top, rounding, scale)
@@ -109,6 +111,7 @@ fn enclose(radicals: [Radical], rounding: Rounding, scale: ProofOnly<Scale>) -> 
     result.value().power(n),
     value_of(radicals, n) * extra_factor(radicals.size, rounding.bits, n),
   )
+  claim if succeeds { 50 * operations() <= work_of(radicals, rounding.bits) }
 
   var total = Bound.exactly(1)
   proof powers.of_one(n)
@@ -117,6 +120,7 @@ fn enclose(radicals: [Radical], rounding: Rounding, scale: ProofOnly<Scale>) -> 
       total.value().power(n),
       value_of(radicals[..at], n) * extra_factor(at, rounding.bits, n),
     )
+    invariant 50 * operations() <= work_of(radicals[..at], rounding.bits)
 
     radicand = order.enclose(radical.terms, 0, rounding)
     factor = root.scaled_root(radicand, radical.degree, rounding)
@@ -151,12 +155,18 @@ fn enclose(radicals: [Radical], rounding: Rounding, scale: ProofOnly<Scale>) -> 
 
 // Estimates how many words one estimate multiplies. A total that saturates is over any limit.
 pub fn Radicals.work_for(self, bits: Size) -> Int {
+  claim result == min(@work(bits), Int.max_value())
+
   work_to_enclose(@top, bits).saturating_add(work_to_enclose(@bottom, bits))
 }
 
 fn work_to_enclose(radicals: [Radical], bits: Size) -> Int {
+  claim result == min(work_of(radicals, bits), Int.max_value())
+
   var work = 0
-  for radical in radicals {
+  for at, radical in radicals {
+    invariant work == min(work_of(radicals[..at], bits), Int.max_value())
+
     products =
       order.products_for(radical.terms, 0).saturating_add(root.products_for(radical.degree, bits))
     for_primes = radical.terms.size.saturating_mul(bits / 64 + order.product_overhead)
@@ -168,6 +178,8 @@ fn work_to_enclose(radicals: [Radical], bits: Size) -> Int {
 
 // A quotient is charged as a product is.
 pub fn work_for_products(count: Int, bits: Size) -> Int {
+  claim if count >= 0 { result == min(count * product_work(bits), Int.max_value()) }
+
   words = bits / 64
   count.saturating_mul(words.saturating_mul(words).saturating_add(order.product_overhead))
 }
@@ -175,6 +187,8 @@ pub fn work_for_products(count: Int, bits: Size) -> Int {
 // Multiplies by 10^places. A negative power goes on the bottom.
 pub fn Estimate.shifted(self, places: Integer) -> Estimate {
   claim result.is_shifted(self, places.value())
+  claim if succeeds { operations() <= 2 * places.magnitude.bit_length() + 1 }
+  claim before Bound.times(_, _, kept) { kept.bits == @rounding.bits }
 
   if places.negative {
     Estimate { ..self, bottom: times_ten_to(@bottom, places.magnitude, @rounding.opposite()) }

@@ -4,9 +4,9 @@
 // the same digits. No other evidence counts, so it never guesses.
 
 import big { Integer, Nat }
-import ./bound { Quotient, Rounding }
+import ./bound { Bound, Quotient, Rounding, operations }
 import ./decimals { halves_in, is_rounded, rounds_to_at_least, ten_to, versus }
-import ./estimate { Estimate, Radicals, work_for_products }
+import ./estimate { Estimate, Radicals, product_work, work_for_products }
 import ./span { Mode, Span }
 import ./terms as lists { Term, is_canonical }
 
@@ -21,7 +21,7 @@ pub type Reader {
   rough: Enclosure,
   pub readonly power: Integer,  // The power of ten of the first digit, or rarely one less.
 }
-  claim @rough.holds(@terms()) and versus(@terms(), -@power.value(), 2) >= 0
+  claim @rough.holds(@terms(), first_bits) and versus(@terms(), -@power.value(), 2) >= 0
   claim if @exact_places is some(places) {
     versus(@terms(), places, halves_in(@terms(), places)) == 0
   }
@@ -40,6 +40,7 @@ pub data Answer { digits: Nat, places: Integer }
 pub fn Reader.of(terms: [Term]) -> Reader {
   proved require is_canonical(terms)
   claim result.terms() == terms
+  claim before Bound.times(_, _, kept) { kept.bits == first_bits }
 
   radicals = Radicals.of(terms)
   rough = enclose(radicals, first_bits)
@@ -50,19 +51,25 @@ pub fn Reader.of(terms: [Term]) -> Reader {
 // Returns none if that can't be settled within max_work.
 pub fn Reader.read(self, request: Request, max_work: Size) -> Answer? {
   claim if result is some(answer) { answer.is_right(@terms(), request) }
+  claim before Bound.times(_, _, kept) { is_affordable(kept.bits, max_work) }
 
   @try_round(@rough, request) else @refine(request, max_work)
 }
 
 // Makes ever finer rounds after the first, for as long as they fit in max_work. A round whose
 // precision isn't even a Size is over any limit.
-fn Reader.refine(self, request: Request, max_work: Size) -> Answer? {
+pub fn Reader.refine(self, request: Request, max_work: Size) -> Answer? {
   claim if result is some(answer) { answer.is_right(@terms(), request) }
+
+  // This counts the products and quotients that are really made, whatever `work_for` estimates.
+  claim if succeeds { 50 * operations() <= max_work }
+  claim before Bound.times(_, _, kept) { is_affordable(kept.bits, max_work) }
 
   length = @power.add(request.places).add_int(2)
   digits = if length.negative { 0 } else { try length.to_int() }
   var bits = try Size.of(first_bits + max(i128(digits) * 10 / 3, first_bits)), work_left = max_work
   loop {
+    invariant 50 * operations() <= max_work - work_left
     decreases work_left
 
     work = @work_for(request, bits)
@@ -74,7 +81,8 @@ fn Reader.refine(self, request: Request, max_work: Size) -> Answer? {
 }
 
 fn enclose(radicals: Radicals, bits: Size) -> Enclosure {
-  claim result.holds(radicals.terms)
+  claim result.holds(radicals.terms, bits)
+  claim if succeeds { 50 * operations() <= 2 * radicals.work(bits) }
 
   Enclosure {
     low: radicals.estimate(Rounding { direction: :down, bits }),
@@ -84,8 +92,11 @@ fn enclose(radicals: Radicals, bits: Size) -> Enclosure {
 
 // Returns none if the enclosure is too wide to say.
 fn Reader.try_round(self, enclosure: Enclosure, request: Request) -> Answer? {
-  proved require enclosure.holds(@terms())
+  proved require enclosure.holds(@terms(), enclosure.low.rounding.bits)
   claim if result is some(answer) { answer.is_right(@terms(), request) }
+  claim if succeeds {
+    operations() <= 2 * (2 * request.places.magnitude.bit_length() + 2)
+  }
 
   low = try halves_at(enclosure.low, request.places, @radicals.terms)
   high = try halves_at(enclosure.high, request.places, @radicals.terms)
@@ -123,6 +134,8 @@ fn halves_at(side: Estimate, places: Integer, terms: ProofOnly<List<Term>>) -> Q
     }
   }
 
+  claim if succeeds { operations() <= 2 * places.magnitude.bit_length() + 2 }
+
   shifted = side.shifted(places)
   halves = try shifted.halves()
   proof estimate.shifting_keeps_bound(terms, side, shifted, places.value())
@@ -141,6 +154,10 @@ fn halves_at(side: Estimate, places: Integer, terms: ProofOnly<List<Term>>) -> Q
 // Estimates how many words a round multiplies. Each of its two estimates is raised by a power of
 // ten and divided out, and then the answer's length is checked twice at most.
 fn Reader.work_for(self, request: Request, bits: Size) -> Int {
+  spec to_finish_one = (2 * request.places.magnitude.bit_length() + 3) * product_work(bits)
+
+  claim result == min(2 * (@radicals.work(bits) + to_finish_one), Int.max_value())
+
   to_finish = work_for_products(2 * request.places.magnitude.bit_length() + 3, bits)
   @radicals.work_for(bits).saturating_add(to_finish).saturating_mul(2)
 }
@@ -149,10 +166,10 @@ fn Reader.work_for(self, request: Request, bits: Size) -> Int {
 
 pub spec fn Reader.terms(self) -> [Term] { @radicals.terms }
 
-spec fn Enclosure.holds(self, terms: [Term]) -> Bool {
-  @low.rounding.direction == :down
+spec fn Enclosure.holds(self, terms: [Term], bits: Size) -> Bool {
+  @low.rounding == Rounding { direction: :down, bits }
     and @low.bounds(terms, 0)
-    and @high.rounding.direction == :up
+    and @high.rounding == Rounding { direction: :up, bits }
     and @high.bounds(terms, 0)
 }
 
@@ -164,4 +181,9 @@ pub spec fn Answer.is_right(self, terms: [Term], request: Request) -> Bool {
       and (places == request.places.value()
         or rounds_to_at_least(terms, places + 1, request.mode, ten_to(count)))
   }
+}
+
+// Past the first round's, no precision is so fine that one product would use up max_work.
+pub spec fn is_affordable(bits: Int, max_work: Int) -> Bool {
+  bits == first_bits or bits / 64 * (bits / 64) <= max_work
 }

@@ -2,8 +2,9 @@
 // been raised to its power again and found on the right side.
 
 import big { Integer, Nat }
-import ./bound { Bound, Rounding }
+import ./bound { Bound, Rounding, operations }
 import ./exponent { Positive }
+import ./proofs/powers
 
 // Rounding makes an estimate wander by about 4 bits. It has converged once a step is shorter than
 // `noise_bits`, and is then moved by `margin` to make it a bound.
@@ -19,6 +20,7 @@ pub fn scaled_root(radicand: Bound, degree: Positive, rounding: Rounding) -> Bou
     result.value().power(degree),
     radicand.value() * Int(2).power(degree * rounding.bits),
   )
+  claim if succeeds { operations() <= products_for(degree, rounding.bits) }
 
   exponent = Nat.from_u64(u64(degree))
   scaled = radicand.shl(exponent.mul(Nat.from_u64(u64(rounding.bits))))
@@ -26,6 +28,7 @@ pub fn scaled_root(radicand: Bound, degree: Positive, rounding: Rounding) -> Bou
 
   estimate = estimate_root(scaled, degree, rounding.bits)
   root = moved(estimate, Integer.from_int(if rounding.direction == :up { margin } else { -margin }))
+  proof powers.length_is_width(exponent, degree)
   power = root.pow(exponent, rounding.opposite())
   is_wrong = if rounding.direction == :up { power.is_below(scaled) } else { scaled.is_below(power) }
   if is_wrong { panic("Newton's method converges") }
@@ -42,9 +45,15 @@ fn most_steps(bits: Size) -> Int { 12 + bits.bit_width() }
 
 // Starts from the power of two below the root, which has to be at least 2^bits.
 fn estimate_root(radicand: Bound, degree: Positive, bits: Size) -> Bound {
+  claim if succeeds {
+    operations() <= most_steps(bits) * (2 * degree.bit_width() + 2)
+  }
+
   top_bit = divide(radicand.bit_length().to_integer().sub_int(1), degree)
   var root = Bound { mantissa: Nat.from_u64(1).shl(bits), shift: top_bit.sub_int(bits).magnitude }
-  for _ in 0..most_steps(bits) {
+  for done in 0..most_steps(bits) {
+    invariant operations() <= done * (2 * degree.bit_width() + 2)
+
     step = newton_step(root, radicand, degree, bits)
     root = moved(root, step)
     if step.magnitude.bit_length() <= noise_bits { break }
@@ -56,8 +65,12 @@ fn estimate_root(radicand: Bound, degree: Positive, bits: Size) -> Bound {
 // Returns what to add to the root's mantissa, which is about mantissa * ln(ratio) / degree, for the
 // ratio of the radicand to the root's power.
 fn newton_step(root: Bound, radicand: Bound, degree: Positive, bits: Size) -> Integer {
+  claim if succeeds { operations() <= 2 * degree.bit_width() + 2 }
+
   rounding = Rounding { direction: :down, bits }
-  power = root.pow(Nat.from_u64(u64(degree)), rounding)
+  exponent = Nat.from_u64(u64(degree))
+  proof powers.length_is_width(exponent, degree)
+  power = root.pow(exponent, rounding)
   mantissa = root.mantissa.to_integer()
 
   // The usual step takes ln(ratio) to be ratio - 1. With a large degree the ratio starts out far

@@ -38,3 +38,12 @@ pub proof fn signed_sum(base: Int, m: Int, n: Int) {
   power_of_sum(base, max(m, 0), max(n, 0))
   power_of_sum(base, max(m, 0) + max(n, 0), max(-(m + n), 0))
 }
+
+pub proof fn length_is_width(n: big.Nat, value: Int) {
+  require 0 <= value < 1 << 63, n.value() == value
+  claim n.bit_length() <= value.bit_width()
+
+  shift_is_power(value.bit_width())
+  same_as_big(2, n.bit_length() - 1)
+  power_grows_with_exponent(2, value.bit_width(), n.bit_length() - 1)
+}

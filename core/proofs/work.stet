@@ -18,12 +18,12 @@ spec fn first_round_multiplications(sides: Sides) -> Int {
 }
 
 // The most calls of `Bound.times` that bounding a side once can take.
-spec fn most_multiplications(side: [Term], places: Int) -> Int {
+pub spec fn most_multiplications(side: [Term], places: Int) -> Int {
   2 * side.size + power_steps(side, places)
 }
 
 // The squarings and multiplications that raise each run of a side to its power.
-spec fn power_steps(side: [Term], places: Int) -> Int {
+pub spec fn power_steps(side: [Term], places: Int) -> Int {
   claim if places >= 0 { result >= 0 }
 
   last = side.last() else return 0
