@@ -1,12 +1,16 @@
 // Laws about several calls. This file is only here for its proofs.
 
 import big { Nat }
+import ./core/decimals { ten_to, versus }
 import ./core/exponent
 import ./core/numbers { factorial_of }
 import ./core/order
 import ./core/primes { sinclair_is_right }
 import ./core/terms { are_whole, exponent_in, product, stands_for_ratio }
-import ./primepowers { Comparison, Factored, Fraction, binomial, factorial, from_int, from_ratio }
+import ./primepowers {
+  Comparison, Factored, Fixed, Fraction, Reading, Rounding, binomial, factorial, from_int,
+  from_ratio,
+}
 
 // If every prime has an exponent of the same value in two numbers, their lists are identical.
 pub proof fn equal_exponents_make_identical_lists(a: Factored, b: Factored) {
@@ -78,6 +82,86 @@ pub proof fn fractions_are_in_lowest_terms(number: Factored, max_bits: Size, d: 
   }
 
   terms.halves_share_no_divisor(number.terms, d)
+}
+
+// Two work limits never settle a reading differently.
+pub proof fn work_never_changes_a_reading(
+  number: Factored,
+  n: Int,
+  rounding: Rounding,
+  less: Size,
+  more: Size,
+  max_digits: Size,
+) {
+  claim if number.to_fixed(n, rounding, less, max_digits) returns :settled(a)
+      and number.to_fixed(n, rounding, more, max_digits) returns :settled(b) {
+    a.digits.value() == b.digits.value()
+  }
+
+  claim if number.to_scientific(n, rounding, less, max_digits) returns :settled(a)
+      and number.to_scientific(n, rounding, more, max_digits) returns :settled(b) {
+    a.digits.value() == b.digits.value() and a.power.value() == b.power.value()
+  }
+
+  if number.to_scientific(n, rounding, less, max_digits) returns :settled(a)
+      and number.to_scientific(n, rounding, more, max_digits) returns :settled(b) {
+    decimals.scientific_is_unique(
+      number.terms,
+      n,
+      rounding,
+      a.digits.value(),
+      a.power.value(),
+      b.digits.value(),
+      b.power.value(),
+    )
+  }
+}
+
+// In scientific form too, down is never above the number and up is never below it.
+pub proof fn down_and_up_enclose(
+  number: Factored,
+  count: Int,
+  rounding: Rounding,
+  max_work: Size,
+  max_digits: Size,
+) {
+  claim if number.to_scientific(count, rounding, max_work, max_digits) returns :settled(it) {
+    spec side = versus(number.terms, count - 1 - it.power.value(), 2 * it.digits.value())
+    (rounding != :down or side >= 0) and (rounding != :up or side <= 0)
+  }
+
+  if number.to_scientific(count, rounding, max_work, max_digits) returns :settled(it) {
+    prove ten_to(1) == 10 and ten_to(count) == 10 * ten_to(count - 1)
+    decimals.places_can_be_added(
+      number.terms,
+      count - 1 - it.power.value(),
+      2 * it.digits.value(),
+      1,
+    )
+    decimals.places_can_be_added(number.terms, 1 - it.power.value(), 20, count - 1)
+  }
+}
+
+// Says in ordinary arithmetic how far a reading may be from top/bottom. An error of `bottom` is one
+// in the last place.
+pub fn read_ratio(top: Int, bottom: Int, places: Int, rounding: Rounding) -> Reading<Fixed> {
+  claim if succeeds and result is :settled(it) {
+    spec error = it.digits.value() * bottom - top * ten_to(places)
+    match rounding {
+      :down => -bottom < error <= 0
+      :up => 0 <= error < bottom
+      :nearest => -bottom < 2 * error < bottom
+        or -bottom <= 2 * error <= bottom and it.digits.value() % 2 == 0
+    }
+  }
+
+  number = from_ratio(top, bottom)
+  reading = number.to_fixed(places, rounding)
+  if reading is :settled(it) {
+    proof decimals.rounding_of_ratio(number.terms, top, bottom, places, it.digits.value())
+  }
+
+  reading
 }
 
 pub fn expand_integer(n: Int) -> Int {

@@ -180,3 +180,63 @@ pub proof fn twos_and_fives_end(terms: [Term], twos: Int, fives: Int, rest: Int,
   prove halves_in(terms, places) == halves
   versus_of_fraction(terms, places, halves)
 }
+
+proof fn versus_of_ratio(terms: [Term], top: Int, bottom: Int, places: Int, halves: Int) {
+  require top >= 1, bottom >= 1, places >= 0, lists.stands_for_ratio(terms, top, bottom)
+
+  spec plain = 2 * (top * ten_to(places)) - halves * bottom
+
+  claim (versus(terms, places, halves) > 0) == (plain > 0)
+    and (versus(terms, places, halves) < 0) == (plain < 0)
+
+  if halves >= 1 {
+    versus_of_fraction(terms, places, halves)
+    prove ten_to(-places) == 1
+    prove versus(terms, places, halves) * bottom == plain * product(terms, -1)
+  }
+}
+
+pub proof fn rounding_of_ratio(terms: [Term], top: Int, bottom: Int, places: Int, digits: Int) {
+  require top >= 1, bottom >= 1, places >= 0, lists.stands_for_ratio(terms, top, bottom)
+
+  spec error = digits * bottom - top * ten_to(places)
+
+  claim if is_rounded(terms, places, :down, digits) { -bottom < error <= 0 }
+  claim if is_rounded(terms, places, :up, digits) { 0 <= error < bottom }
+  claim if is_rounded(terms, places, :nearest, digits) {
+    -bottom < 2 * error < bottom or -bottom <= 2 * error <= bottom and digits % 2 == 0
+  }
+
+  versus_of_ratio(terms, top, bottom, places, 2 * digits - 2)
+  versus_of_ratio(terms, top, bottom, places, 2 * digits - 1)
+  versus_of_ratio(terms, top, bottom, places, 2 * digits)
+  versus_of_ratio(terms, top, bottom, places, 2 * digits + 1)
+  versus_of_ratio(terms, top, bottom, places, 2 * digits + 2)
+}
+
+proof fn power_is_unique(terms: [Term], a: Int, b: Int) {
+  claim if has_power(terms, a) and has_power(terms, b) { a == b }
+
+  spec (low, high) = (min(a, b), max(a, b))
+  places_can_be_added(terms, -high, 2, high - low)
+  power_grows_with_exponent(10, 0, high - low)
+}
+
+pub proof fn scientific_is_unique(
+  terms: [Term],
+  count: Int,
+  mode: Mode,
+  a: Int,
+  a_power: Int,
+  b: Int,
+  b_power: Int,
+) {
+  require is_scientific(terms, count, mode, a, a_power),
+    is_scientific(terms, count, mode, b, b_power)
+  claim a == b and a_power == b_power
+
+  power_is_unique(terms, a_power, b_power)
+  power_is_unique(terms, a_power, b_power - 1)
+  power_is_unique(terms, a_power - 1, b_power)
+  power_is_unique(terms, a_power - 1, b_power - 1)
+}
