@@ -129,17 +129,6 @@ pub proof fn down_and_up_enclose(
     spec side = versus(number.terms, count - 1 - it.power.value(), 2 * it.digits.value())
     (rounding != :down or side >= 0) and (rounding != :up or side <= 0)
   }
-
-  if number.to_scientific(count, rounding, max_work, max_digits) returns :settled(it) {
-    prove ten_to(1) == 10 and ten_to(count) == 10 * ten_to(count - 1)
-    decimals.places_can_be_added(
-      number.terms,
-      count - 1 - it.power.value(),
-      2 * it.digits.value(),
-      1,
-    )
-    decimals.places_can_be_added(number.terms, 1 - it.power.value(), 20, count - 1)
-  }
 }
 
 // Says in ordinary arithmetic how far a reading may be from top/bottom. An error of `bottom` is one

@@ -138,7 +138,6 @@ pub fn Factored.digit_count(self, max_work: Size = default_max_work) -> Reading<
   request = Request { places: least.neg(), mode: :down }
   left = (number.read(request, max_work) else return :undecided).digits
   if span.is_longer(left, 1) { panic("the power of ten is at most one too low") }
-  prove ten_to(1) == 10
   proof decimals.places_can_be_added(@terms, -least.value(), 2, 1)
   proof decimals.power_gives_digit_count(@terms, least.value() - if left.is_zero() { 1 } else { 0 })
   :settled(least.add_int(if left.is_zero() { 0 } else { 1 }).magnitude)

@@ -93,12 +93,9 @@ pub fn Bound.divided_by(self, divisor: Bound, bits: Size) -> Quotient? {
   bottom = divisor.mantissa.shl(try Size.of(max(-i128(gap), 0)))
   division = try top.div_rem(bottom)
   proof powers.same_as_big(2, max(gap, 0))
-  proof powers.same_as_big(2, max(-gap, 0))
   spec shared = min(@shift.value(), divisor.shift.value())
   proof power_of_sum(2, max(gap, 0), shared)
   proof power_of_sum(2, max(-gap, 0), shared)
-  prove @value() == top.value() * Int(2).power(shared)
-  prove divisor.value() == bottom.value() * Int(2).power(shared)
   proof quotient_ignores_factor(top.value(), bottom.value(), Int(2).power(shared))
   Quotient { whole: division.quotient, is_exact: division.remainder.is_zero() }
 }

@@ -46,7 +46,7 @@ fn split_by_degree(side: [Term], scale: ProofOnly<Scale>) -> List<Radical> {
 
   var radicals = List<Radical>(), start = 0
   while start < side.size {
-    invariant 0 <= start <= side.size and are_radicals(radicals, scale.value)
+    // The radicals so far multiply out to the terms so far.
     invariant value_of(radicals, scale.value) == product(side[..start], scale.value)
     decreases side.size - start
 
@@ -201,13 +201,6 @@ fn times_ten_to(factor: Bound, power: Nat, rounding: Rounding) -> Bound {
   claim rounding.direction.holds(result.value(), factor.value() * ten_to(power.value()))
 
   tens = Bound.exactly(10).pow(power, rounding)
-  proof bound.products_hold(
-    rounding.direction,
-    factor.value(),
-    factor.value(),
-    tens.value(),
-    ten_to(power.value()),
-  )
   factor.times(tens, rounding)
 }
 

@@ -40,13 +40,10 @@ pub fn Span.shortened(take self, mode: Mode, count: Size, terms: ProofOnly<List<
   claim result.holds(terms) and result.is_shortened(terms, old @places.value(), mode, count)
   claim result.low.value() < least_mark(mode, ten_to(count))
 
-  spec first = @places.value()
   var span = self
   while is_longer(round(span.low, mode), count) {
-    invariant span.holds(terms) and span.is_shortened(terms, first, mode, count)
     decreases span.low.value()
 
-    proof mark_gives_least_digits(terms, span.places.value(), mode, span.low.value(), ten_to(count))
     proof tenth_keeps_marks(terms, span.places.value(), span.low.value())
     proof tenth_keeps_marks(terms, span.places.value(), span.high.value())
     span = Span { places: span.places.sub_int(1), low: tenth(span.low), high: tenth(span.high) }
@@ -94,8 +91,6 @@ pub fn exact_places(terms: [Term]) -> Int? {
   var twos = 0, fives = 0
   spec var rest = 1
   for at, term in terms {
-    invariant are_integers(terms[..at]) and rest >= 1
-    invariant twos == 0 or at > 0
     invariant fives == 0 or at > 0 and terms[at - 1].prime >= 5
     invariant product(terms[..at], 1) == Int(2).power(twos) * Int(5).power(fives) * rest
     invariant product(terms[..at], -1) == Int(2).power(-twos) * Int(5).power(-fives)

@@ -75,14 +75,10 @@ proof fn root_holds_at_scale(
 
   spec n = scale / degree
   spec lift = Int(2).power(degree * bits)
-  prove direction.holds(radicand * lift, exact * lift)
   bound.powers_hold(direction, root.power(degree), exact * lift, n)
   power_of_power(root, degree, n)
   power_of_product(exact, lift, n)
-  power_of_power(2, degree * bits, n)
   power_of_power(2, bits, scale)
-  prove degree * n == scale
-  prove degree * bits * n == bits * scale
 }
 
 proof fn one_more_root(
@@ -104,9 +100,7 @@ proof fn one_more_root(
   spec lift = Int(2).power(bits).power(scale)
   power_of_sum(2, count * bits, bits)
   power_of_product(Int(2).power(count * bits), Int(2).power(bits), scale)
-  prove extra_factor(count + 1, bits, scale) == extra_factor(count, bits, scale) * lift
   bound.powers_hold(direction, next, total * root, scale)
-  power_of_product(total, root, scale)
   bound.products_hold(
     direction,
     total.power(scale),
@@ -154,14 +148,6 @@ pub proof fn shifting_keeps_bound(terms: [Term], before: Estimate, after: Estima
 
   spec direction = before.rounding.direction
   spec (up, down) = (ten_to(places), ten_to(-places))
-  bound.products_hold(direction, after.top.value(), before.top.value() * up, down, down)
-  bound.products_hold(
-    direction.opposite(),
-    after.bottom.value(),
-    before.bottom.value() * down,
-    up,
-    up,
-  )
   decimals.bound_can_be_scaled(
     terms,
     direction,

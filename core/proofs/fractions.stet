@@ -12,7 +12,6 @@ pub proof fn lower_fraction_is_reached(terms: [Term], a: Int, b: Int, c: Int, d:
   spec scale = common_scale(terms, [])
   power_of_product(a, d, scale)
   power_of_product(c, b, scale)
-  power_grows_with_base(a * d, c * b, scale)
   if a * d < c * b { powers.grows_strictly(a * d, c * b, scale) }
   order_is_transitive(
     product(terms, scale),
@@ -29,8 +28,6 @@ proof fn order_is_transitive(top: Int, bottom: Int, a: Int, b: Int, c: Int, d: I
   claim if top * d >= c * bottom { top * b >= a * bottom }
   claim if top * d > c * bottom { top * b > a * bottom }
   claim if top * d >= c * bottom and a * d < c * b { top * b > a * bottom }
-
-  prove (top * b - a * bottom) * d == (top * d - c * bottom) * b + (c * b - a * d) * bottom
 }
 
 // A bound still holds when both halves are multiplied by a factor, and then rounded outward.
@@ -50,15 +47,10 @@ pub proof fn bound_can_be_scaled(
 
   spec scale = common_scale(terms, [])
   power_of_product(top, factor, scale)
-  power_of_product(bottom, factor, scale)
   prove excess(terms, top * factor, bottom * factor)
     == excess(terms, top, bottom) * factor.power(scale)
   bound.powers_hold(direction, new_top, top * factor, scale)
   bound.powers_hold(direction.opposite(), new_bottom, bottom * factor, scale)
-  prove direction.holds(
-    new_top.power(scale) * product(terms, -scale),
-    (top * factor).power(scale) * product(terms, -scale),
-  )
   prove direction.opposite().holds(
     product(terms, scale) * new_bottom.power(scale),
     product(terms, scale) * (bottom * factor).power(scale),

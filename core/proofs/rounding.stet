@@ -8,7 +8,6 @@ pub proof fn fewer_halves_are_exceeded(terms: [Term], places: Int, fewer: Int, m
 
   if 0 < fewer < more {
     spec (up, down) = (2 * ten_to(places), ten_to(-places))
-    prove fewer * down * up < more * down * up
     lower_fraction_is_reached(terms, fewer * down, up, more * down, up)
   }
 }
@@ -26,9 +25,6 @@ pub proof fn places_can_be_added(terms: [Term], places: Int, halves: Int, added:
     spec (a, b) = (halves * ten_to(-places), 2 * ten_to(places))
     spec (c, d) = (halves * ten_to(added) * ten_to(-(places + added)), 2 * ten_to(places + added))
     powers.signed_sum(10, places, added)
-    prove ten_to(places + added) * ten_to(-places)
-      == ten_to(places) * ten_to(added) * ten_to(-(places + added))
-    prove a * d == c * b
     lower_fraction_is_reached(terms, a, b, c, d)
     lower_fraction_is_reached(terms, c, d, a, b)
   }
@@ -58,16 +54,11 @@ pub proof fn bound_gives_mark(
   }
 
   spec (up, down) = (ten_to(places), ten_to(-places))
-  prove bottom >= 1
   if direction == :down {
-    prove halves * down * (bottom * up) <= top * down * (2 * up)
-    prove is_exact or halves * down * (bottom * up) < top * down * (2 * up)
     lower_fraction_is_reached(terms, halves * down, 2 * up, top * down, bottom * up)
   } else if is_exact {
-    prove halves >= 1
     lower_fraction_is_reached(terms, top * down, bottom * up, halves * down, 2 * up)
   } else {
-    prove top * down * (2 * up) < (halves + 1) * down * (bottom * up)
     lower_fraction_is_reached(terms, top * down, bottom * up, (halves + 1) * down, 2 * up)
   }
 }
@@ -96,23 +87,16 @@ pub proof fn fitting_digits_are_scientific(
 
   spec power = count - 1 - places
   spec least = ten_to(count - 1)
-  prove ten_to(count) == 10 * least and ten_to(1) == 10
   places_can_be_added(terms, -power, 2, count - 1)
   if versus(terms, places, 2 * least) >= 0 {
     places_can_be_added(terms, -power, 20, count - 1)
-    prove digits >= least
-    prove has_power(terms, power)
   } else {
     // The number is just short of a power of ten, and carries.
     places_can_be_added(terms, places, 2 * least, 1)
     places_can_be_added(terms, places, 2 * least - 1, 1)
     places_can_be_added(terms, 1 - power, 2, count - 1)
     places_can_be_added(terms, 1 - power, 20, count - 1)
-    prove versus(terms, places + 1, 20 * least - 2) > 0
-    prove versus(terms, places, 2 * least - 1) > 0 and mode != :down
-    prove digits == least
-    prove has_power(terms, power - 1)
-    prove is_rounded(terms, places + 1, mode, ten_to(count))
+    prove digits == least  // It's within a tenth of that, and isn't rounded down.
   }
 }
 
@@ -135,9 +119,6 @@ pub proof fn power_gives_digit_count(terms: [Term], power: Int) {
 
   versus_of_fraction(terms, -power, 2)
   versus_of_fraction(terms, -power, 20)
-  prove power >= 0 by {
-    if power < 0 { power_grows_with_exponent(10, 0, -power) }
-  }
 }
 
 // How many halves a fraction has at these places, rounded down.
@@ -161,23 +142,16 @@ pub proof fn twos_and_fives_end(terms: [Term], twos: Int, fives: Int, rest: Int,
   power_of_product(2, 5, places)
   power_of_product(2, 5, -places)
   prove 2 * Int(2).power(twos) * Int(2).power(places)
-      == two * Int(2).power(-twos) * Int(2).power(-places) by {
-    cases twos + places == -1
-  }
+    == two * Int(2).power(-twos) * Int(2).power(-places)
 
   prove Int(5).power(fives) * Int(5).power(places)
     == five * Int(5).power(-fives) * Int(5).power(-places)
-  prove 2 * product(terms, 1) * ten_to(places)
-    == (2 * Int(2).power(twos) * Int(2).power(places))
-      * (Int(5).power(fives) * Int(5).power(places)) * rest
-  prove 2 * product(terms, 1) * ten_to(places) == halves * (product(terms, -1) * ten_to(-places))
   division_is_unique(
     2 * product(terms, 1) * ten_to(places),
     product(terms, -1) * ten_to(-places),
     halves,
     0,
   )
-  prove halves_in(terms, places) == halves
   versus_of_fraction(terms, places, halves)
 }
 
@@ -189,11 +163,7 @@ proof fn versus_of_ratio(terms: [Term], top: Int, bottom: Int, places: Int, halv
   claim (versus(terms, places, halves) > 0) == (plain > 0)
     and (versus(terms, places, halves) < 0) == (plain < 0)
 
-  if halves >= 1 {
-    versus_of_fraction(terms, places, halves)
-    prove ten_to(-places) == 1
-    prove versus(terms, places, halves) * bottom == plain * product(terms, -1)
-  }
+  if halves >= 1 { versus_of_fraction(terms, places, halves) }
 }
 
 pub proof fn rounding_of_ratio(terms: [Term], top: Int, bottom: Int, places: Int, digits: Int) {
@@ -207,6 +177,7 @@ pub proof fn rounding_of_ratio(terms: [Term], top: Int, bottom: Int, places: Int
     -bottom < 2 * error < bottom or -bottom <= 2 * error <= bottom and digits % 2 == 0
   }
 
+  // These are all the halves that `is_rounded` looks at.
   versus_of_ratio(terms, top, bottom, places, 2 * digits - 2)
   versus_of_ratio(terms, top, bottom, places, 2 * digits - 1)
   versus_of_ratio(terms, top, bottom, places, 2 * digits)
@@ -219,7 +190,6 @@ proof fn power_is_unique(terms: [Term], a: Int, b: Int) {
 
   spec (low, high) = (min(a, b), max(a, b))
   places_can_be_added(terms, -high, 2, high - low)
-  power_grows_with_exponent(10, 0, high - low)
 }
 
 pub proof fn scientific_is_unique(

@@ -11,11 +11,6 @@ pub spec fn least_mark(mode: Mode, digits: Int) -> Int {
   }
 }
 
-proof fn mark_gives_least_digits(terms: [Term], places: Int, mode: Mode, mark: Int, digits: Int) {
-  require mark >= 0, digits >= 0, reaches(terms, places, mark), least_mark(mode, digits) <= mark
-  claim rounds_to_at_least(terms, places, mode, digits)
-}
-
 pub proof fn marks_give_digits(
   terms: [Term],
   places: Int,
@@ -42,8 +37,6 @@ proof fn tenth_keeps_marks(terms: [Term], places: Int, mark: Int) {
   claim if reaches(terms, places, mark) { reaches(terms, places - 1, tenth_of(mark)) }
   claim if reaches(terms, places - 1, tenth_of(mark) + 1) { reaches(terms, places, mark + 1) }
 
-  prove ten_to(1) == 10
-
   decimals.places_can_be_added(terms, places - 1, mark / 20, 1)
   decimals.places_can_be_added(terms, places - 1, mark / 20 + 1, 1)
 }
@@ -54,10 +47,7 @@ pub proof fn exact_number_is_on_halves(terms: [Term], before: Span, after: Span,
   claim after.holds(terms)
 
   spec added = before.places.value() - fewest
-  spec halves = halves_in(terms, fewest) * ten_to(added)
   decimals.places_can_be_added(terms, fewest, halves_in(terms, fewest), added)
-  prove versus(terms, before.places.value(), halves) == 0
-  prove before.low.value() <= 2 * halves <= before.high.value()
 }
 
 proof fn short_in_bits_is_short_in_digits(n: Nat, count: Int) {
