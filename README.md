@@ -13,9 +13,19 @@ fn main() {
   Console.print("{chance}")  // 5^-1 * 7^-2 * 13^-1 * 17^-1
   Console.print("{chance.to_fraction()}")  // 1/54145
 
+  // The chance of 500,000 heads in a million tosses.
+  even_split = binomial(1_000_000, 500_000).div(from_int(2).pow(1_000_000))
+  Console.print("{even_split.to_fixed(6)}")  // 0.000798
+  Console.print("{even_split.to_scientific(4, :down)}")  // 7.978e-4
+  match even_split.to_scientific(4) {
+    :settled(it) => Console.print("{it.digits} {it.power}")  // 7979 -4
+    :undecided => Console.print("that needs a higher max_work")
+  }
+
   huge = factorial(1_000_000)
   Console.print("{huge.div(factorial(999_998)).to_int()}")  // 999999000000
   Console.print("{huge.trailing_zeros()}")  // 249998
+  Console.print("{huge.digit_count()}")  // 5565709
   Console.print("{from_int(24).root(2)}")  // 2^(3/2) * 3^(1/2)
 
   match huge.compare(from_int(10).pow(5_565_708)) {
@@ -41,10 +51,17 @@ no answer, such as `from_int(0)` or the remainder of a fraction, fails with a `P
 | Classify | `a.is_whole()`, `a.is_rational()`, `a.is_perfect_power()`, `a.is_power(degree)` |
 | Ask about a whole number | `a.divisor_count()`, `a.trailing_zeros()`, `a.trailing_zeros(base)`, `a.remainder(modulus)` |
 | Compare | `a.compare(b)`, which is `:less`, `:equal`, `:greater` or `:undecided` |
+| Read as a decimal | `a.to_scientific(digits)`, `a.to_fixed(places)`, `a.digit_count()` for a whole number |
 | Read the exponents | `a.terms`, each with a `prime` and an `exponent`, or `a.exponent_of(prime)` |
 | Expand | `a.to_int()`, `a.to_nat()` for a `big.Nat`, `a.to_fraction()` for two of them |
 
 A perfect power may be that of a fraction, as 4/9 is, and 1 is one too.
+
+A reading is `:settled(answer)`, or `:undecided` if it needs more than `max_work`, and prints as its
+answer or as "undecided". A `Scientific` has its `digits` as a `big.Nat` and its `power` of ten as a
+`big.Integer`. A `Fixed` has its `digits` and its `places`, and a digit count is a `big.Nat`. The
+second argument of `to_scientific` and `to_fixed` is the rounding: `:down`, `:up` or the default,
+`:nearest`, which takes an exact tie to the even digit.
 
 ## Limits
 A prime, and an exponent's numerator and denominator, are each below 2^63 in size. The other limits
@@ -54,13 +71,21 @@ are options that you can raise, as in `factorial(n, max_factors: 1_000_000_000)`
 |-|-|-|-|
 | `max_factors` | 10^8 | The integers in a count, once the largest factorial has canceled. So `binomial(n, 3)` has 3, whatever n is | 100,000,000! takes 0.3 s and 140 MB to hold. The worst case, 10^8 chosen from 2^63 - 1, takes 23 s and 4.5 GB |
 | `max_bits` | 2^26 | The length of an expanded integer | 3,300,000! expands in 1.3 s |
-| `max_work` | 10^9 | The word multiplications, roughly, that a comparison may spend after its first pass | Up to about a second |
+| `max_work` | 10^9 | The word multiplications, roughly, that a comparison or a reading may spend after its first pass | Up to about a second. That reads 50,000 digits of 1/3, 20,000 of the square root of 2, or 1,000 of any root of a small number |
+| `max_digits` | 10^6 | The digits that a decimal prints, counting zeros but not the power of ten. A digit count has no limit | With `max_work` raised, a million digits of the square root of 2 take 2 s |
 
 A comparison's first pass has no limit, and orders all but very close numbers. It takes 0.5 s for
 100,000,000!, and 17 s for a root of that worst-case binomial. With roots, each different exponent
 adds about 25 microseconds. If two numbers differ in more than about 5 million terms, the default
 `max_work` allows no second pass. So the geometric mean of 1 to 10^8 is told from a decimal that has
 12 of its digits, but needs a higher limit for 13.
+
+A reading's first pass has no limit either, and works to 192 bits however many digits you ask for.
+That nearly always settles 20 digits, and always settles a tie or an exact answer of up to 18. It
+takes about 0.5 s for 100,000,000! or a root of it, and 13 s for that worst-case binomial, when the
+peak is 6.3 GB. Each different denominator among the exponents adds up to about 0.1 ms. The default
+`max_work` allows no second pass over 100,000,000!, so 45 of its digits are settled, but 60 need a
+higher limit. So do all 35,660 digits of 10,000!, which `to_nat` gives at once.
 
 ## What's proved
 One fact is taken from the literature: Sinclair found by a search that no composite number below
@@ -89,6 +114,15 @@ test. What's marked † relies on his result, and has `sinclair_is_right()` as a
   multiplications of big numbers, each rounded to no more words than the square root of `max_work`.
   That bounds their number and their size separately. The total of words multiplied is only
   estimated.
+- **No guessed digits.** A settled reading's digits and power of ten are the exact value, rounded
+  once in the way that you asked. Down is never above the number, and up is never below it. Two work
+  limits never settle a reading differently, and a digit count is exact. A root is found by Newton's
+  method and a power of ten by an estimate, and both are checked on every call.
+- **A reading is refused** only for too few digits or places, an answer that's longer than
+  `max_digits`, or a digit count of a number that isn't whole. No longer answer is ever given.
+- **A reading's work.** Its finer passes make at most `max_work` / 50 products and quotients of
+  rounded numbers. Each product is rounded to the first pass's 192 bits, or to no more words than
+  the square root of `max_work`. As with a comparison, the total of words is only estimated.
 - **Expansions and remainders** are exactly those of the number, and a fraction is in lowest
   terms†. An expansion is refused only if the number is the wrong kind or too long.
 - **Divisor counts† and trailing zeros†** are those of the expanded number.
@@ -99,8 +133,8 @@ These are about calls that return. A few assumptions, such as that a number whic
 Miller-Rabin test can be split, are checked as the code runs, and would panic. The proofs also rely
 on the claims of Stet's `big` package.
 
-core/numbers.stet has the arithmetic that the claims are written in, and proved.stet has the laws
-that join several calls.
+core/numbers.stet and core/decimals.stet have the arithmetic that the claims are written in, and
+proved.stet has the laws that join several calls.
 
 ## What's only tested
 - That Sinclair's witnesses are enough: against trial division, on known pseudoprimes, and on seven
@@ -108,6 +142,11 @@ that join several calls.
 - That factoring finishes, and doesn't panic.
 - That a comparison does decide, given enough work. The proofs would let it say undecided of any two
   numbers that differ.
+- That a reading does settle, and doesn't panic. The proofs would let any of them say undecided. So
+  it's only tested that short ties and exact answers take no work, that the default limit is enough
+  for everyday readings, that a higher limit keeps a reading settled, and that an answer which is
+  two digits too long is refused and never undecided.
+- That a reading's divisions and its check of an answer's length don't multiply out a huge number.
 - Which `Problem` a refusal gives, and printing.
 - That a call's time grows about as the number of terms does, whatever their exponents.
 

@@ -24,8 +24,8 @@ pub Reading<T: Shown> is Shown {
   }
 }
 
-// A number's first digits, and the power of ten of the first one, which is never 0. So 7.979e-4 has
-// the digits 7979 and the power -4.
+// A number's significant digits, which never start with 0, and the power of ten of the first. So
+// 7.979e-4 has the digits 7979 and the power -4.
 pub data Scientific { digits: Nat, power: Integer }
 
 // Prints as "7.979e-4", or as "3e0" if it has one digit.
