@@ -42,7 +42,10 @@ None.
   power of ten. It prints with no plus sign, and with no point if it has one digit.
 - A fixed reading may be zero. It prints with no point for 0 places, and with no leading zero except
   a lone one before the point.
-- Some large enough work limit settles any reading, and raising it never changes a settled answer.
+- Some large enough work limit settles any reading, but only as far as 2^56, the largest limit that
+  can be passed. A reading that needs more stays undecided. Raising the limit never changes a
+  settled answer.
+- A long reading is charged cautiously, so it may be undecided though its real work would fit.
 - A work limit of 0 settles a number that's exactly a tie, or exactly its answer, if the answer
   prints 18 digits or fewer. It also settles the digit count of a power of ten.
 - The default work limit settles 20 digits of 100,000,000!, 10 digits of a root of it, and 1,000

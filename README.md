@@ -87,6 +87,10 @@ peak is 6.3 GB. Each different denominator among the exponents adds up to about 
 `max_work` allows no second pass over 100,000,000!, so 45 of its digits are settled, but 60 need a
 higher limit. So do all 35,660 digits of 10,000!, which `to_nat` gives at once.
 
+Raising `max_work` far enough settles any reading, but only as far as 2^56, the largest limit that
+can be passed. A reading that needs more stays undecided. For a small number, that's one of some
+hundreds of millions of digits, which also needs `max_digits` raised.
+
 ## What's proved
 One fact is taken from the literature: Sinclair found by a search that no composite number below
 2^64 passes the Miller-Rabin test for his seven witnesses. The code is proved to run exactly that
