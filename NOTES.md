@@ -1,7 +1,12 @@
 # Notes
 
 ## Open questions about the spec
-None.
+- **What if two numbers in a list are too close to order within the work limit?** The ticket doesn't
+  say. Calling them equal would be a guess, and working on would break the limit. So the whole
+  ranking is undecided, and gives no positions.
+- **Is a ranking's work limit for each comparison, or for all of them together?** It's for each, so
+  a list is ranked if `compare` can order its numbers, however long it is. But a list of many very
+  close numbers can then spend the limit many times over.
 
 ## Rules that must always hold
 1. Equal numbers have identical exponent lists, however I built them.
@@ -18,6 +23,8 @@ None.
    count is exact. Otherwise I'm told undecided, or refused. No digit is ever a guess.
 10. A reading keeps to the work limit that I set, apart from its first rough pass, and doesn't
     multiply out a huge number to give me a few digits.
+11. A ranking has every position of my list exactly once.
+12. Equal numbers keep the order that I gave them in, however I built them.
 
 ## Other rules
 - A number is a perfect power if some k of 2 or more divides all of its exponents. That holds for
@@ -52,3 +59,8 @@ None.
   digits of a root of a small number, each in a few seconds at most.
 - `max_digits` counts every digit that prints, apart from the power of ten. An answer that's over it
   by two digits or more is refused whatever the work limit. One that's over by one may be undecided.
+- A ranking lists positions, counted from 0, from the smallest number or from the largest. Rule 12
+  holds in both directions, so one isn't always the reverse of the other.
+- A ranking is made of comparisons, so rules 4, 6 and 8 hold for it. It stops at the first that's
+  undecided. Which pairs it compares depends on the list's order and the direction.
+- A couple of thousand everyday probabilities are ranked in a few seconds at most, in any order.
