@@ -24,7 +24,7 @@ import ./core/terms as lists {
   stands_for_ratio,
 }
 
-part arithmetic, comparison, counting, divisibility, expansion, readings
+part arithmetic, comparison, counting, divisibility, expansion, ranking, readings
 
 // These are Ints with a range.
 pub type Prime = primes.Prime
