@@ -83,6 +83,80 @@ pub proof fn unordered_lists_are_identical(a: [Term], b: [Term]) {
   terms.has_one_list(a, b)
 }
 
+pub proof fn less_is_transitive(a: [Term], b: [Term], c: [Term]) {
+  require is_less(a, b), is_less(b, c)
+  claim is_less(a, c)
+
+  // Each pair is ordered at a scale of its own, and this is a multiple of all three.
+  spec scale = common_scale(a, b) * product_of_denominators(c)
+  finer_scale_keeps_order(a, b, product_of_denominators(c), scale)
+  finer_scale_keeps_order(b, c, product_of_denominators(a), scale)
+  finer_scale_keeps_order(a, c, product_of_denominators(b), scale)
+  fractions_are_transitive(
+    product(a, scale),
+    product(a, -scale),
+    product(b, scale),
+    product(b, -scale),
+    product(c, scale),
+    product(c, -scale),
+  )
+}
+
+proof fn fractions_are_transitive(a: Int, b: Int, c: Int, d: Int, e: Int, f: Int) {
+  require b >= 1, d >= 1, f >= 1, a * d < c * b, c * f < e * d
+  claim a * f < e * b
+}
+
+proof fn finer_scale_keeps_order(a: [Term], b: [Term], factor: Int, scale: Int) {
+  require factor >= 1, scale == common_scale(a, b) * factor
+  claim is_less(a, b)
+    == (product(a, scale) * product(b, -scale) < product(b, scale) * product(a, -scale))
+
+  spec least = common_scale(a, b)
+  spec left = product(a, least) * product(b, -least)
+  spec right = product(b, least) * product(a, -least)
+  common_scale_clears(a, b)
+  scaling_is_a_power(a, least, factor)
+  scaling_is_a_power(a, -least, factor)
+  scaling_is_a_power(b, least, factor)
+  scaling_is_a_power(b, -least, factor)
+  power_of_product(product(a, least), product(b, -least), factor)
+  power_of_product(product(b, least), product(a, -least), factor)
+  if left < right {
+    powers.grows_strictly(left, right, factor)
+  } else {
+    power_grows_with_base(right, left, factor)
+  }
+}
+
+proof fn scaling_is_a_power(terms: [Term], scale: Int, factor: Int) {
+  require factor >= 1, clears(scale, terms)
+  decreases terms.size
+  claim product(terms, scale * factor) == product(terms, scale).power(factor)
+
+  if terms.last() is some(last) {
+    spec rest = terms[..terms.size - 1]
+    scaling_is_a_power(rest, scale, factor)
+    scaling_raises_term(last, scale, factor)
+    power_of_product(product(rest, scale), term_power(last, scale), factor)
+  } else {
+    powers.of_one(factor)
+  }
+}
+
+proof fn scaling_raises_term(term: Term, scale: Int, factor: Int) {
+  require factor >= 1, scale % term.exponent.denominator == 0
+  claim term_power(term, scale * factor) == term_power(term, scale).power(factor)
+
+  spec (top, bottom) = (term.exponent.numerator, term.exponent.denominator)
+  spec count = top * (scale / bottom)
+  prove top * scale == count * bottom
+  prove top * scale / bottom == count
+  prove top * (scale * factor) == count * factor * bottom
+  prove top * (scale * factor) / bottom == count * factor
+  if count >= 0 { power_of_power(term.prime, count, factor) } else { powers.of_one(factor) }
+}
+
 pub proof fn integers_need_no_scale(terms: [Term]) {
   require are_integers(terms)
   claim product_of_denominators(terms) == 1
