@@ -13,7 +13,33 @@ pub fn rank(
   ordering: Ordering = :smallest_first,
   max_work: Size = default_max_work,
 ) -> Reading<List<Size>> {
-  :settled(rank_between(numbers, 0, numbers.size, ordering, max_work) else return :undecided)
+  claim if result is :settled(positions) {
+    positions.size == numbers.size and has_each_once(positions, 0, numbers.size)
+  }
+
+  claim if result is :settled(positions) { is_ranked(positions, numbers, ordering) }
+
+  // If neither of two numbers is the smaller, they're never swapped, whatever their terms are.
+  claim if result is :settled(positions) {
+    every j in 0..positions.size {
+      every i in 0..j {
+        spec (a, b) = (numbers[positions[i]].terms, numbers[positions[j]].terms)
+        order.is_less(a, b) or order.is_less(b, a) or positions[i] < positions[j]
+      }
+    }
+  }
+
+  claim if result == :undecided {
+    any a in numbers {
+      any b in numbers { a.compare(b, max_work) == :undecided }
+    }
+  }
+
+  claim before Factored.compare(_, _, limit) { limit == max_work }
+
+  positions = rank_between(numbers, 0, numbers.size, ordering, max_work) else return :undecided
+  proof neighbors_give_ranking(positions, numbers, ordering)
+  :settled(positions)
 }
 
 // Ranks the positions from start up to end by a merge sort, or returns none if that's undecided.
@@ -27,12 +53,26 @@ fn rank_between(
 ) -> List<Size>? {
   require start <= end <= numbers.size
   decreases end - start
+  claim if result is some(positions) {
+    positions.size == end - start and has_each_once(positions, start, end)
+  }
+
+  claim if result is some(positions) { has_neighbors_in_order(positions, numbers, ordering) }
+  claim if result is none {
+    any a in numbers {
+      any b in numbers { a.compare(b, max_work) == :undecided }
+    }
+  }
+
+  claim before Factored.compare(_, _, limit) { limit == max_work }
 
   if start == end { return [] }
   if end - start == 1 { return [start] }
   middle = (start + end) / 2
   earlier = try rank_between(numbers, start, middle, ordering, max_work)
   later = try rank_between(numbers, middle, end, ordering, max_work)
+  proof none_is_outside(earlier, start, middle)
+  proof none_is_outside(later, middle, end)
   merge(numbers, earlier, later, ordering, max_work)
 }
 
@@ -43,8 +83,39 @@ fn merge(
   ordering: Ordering,
   max_work: Size,
 ) -> List<Size>? {
+  proved require has_neighbors_in_order(earlier, numbers, ordering)
+  proved require has_neighbors_in_order(later, numbers, ordering)
+  proved require every a in earlier {
+    every b in later { a < b }
+  }
+
+  claim if result is some(merged) {
+    merged.size == earlier.size + later.size and every at: Int {
+      merged.count(it => it == at) == earlier.count(it => it == at) + later.count(it => it == at)
+    }
+  }
+
+  claim if result is some(merged) { has_neighbors_in_order(merged, numbers, ordering) }
+  claim if result is none {
+    any a in numbers {
+      any b in numbers { a.compare(b, max_work) == :undecided }
+    }
+  }
+
   var merged = List<Size>(), i = 0, j = 0
   while i < earlier.size and j < later.size {
+    invariant 0 <= i <= earlier.size and 0 <= j <= later.size and merged.size == i + j
+    invariant every at: Int {
+      merged.count(it => it == at)
+        == earlier[..i].count(it => it == at) + later[..j].count(it => it == at)
+    }
+
+    invariant has_neighbors_in_order(merged, numbers, ordering)
+    invariant if merged.last() is some(last) {
+      (i == earlier.size or belongs_before(last, earlier[i], numbers, ordering))
+        and (j == later.size or belongs_before(last, later[j], numbers, ordering))
+    }
+
     decreases earlier.size + later.size - i - j
 
     is_earlier_first = match numbers[earlier[i]].compare(numbers[later[j]], max_work) {
@@ -66,4 +137,76 @@ fn merge(
   merged.extend(earlier[i..])
   merged.extend(later[j..])
   merged
+}
+
+// The claims are written in terms of these definitions.
+
+// Whether these are the positions from start up to end, each exactly once, and no others.
+spec fn has_each_once(positions: [Size], start: Int, end: Int) -> Bool {
+  every at: Int {
+    positions.count(it => it == at) == if start <= at < end { 1 } else { 0 }
+  }
+}
+
+spec fn is_ranked(positions: [Size], numbers: [Factored], ordering: Ordering) -> Bool {
+  every j in 0..positions.size {
+    every i in 0..j {
+      belongs_before(positions[i], positions[j], numbers, ordering)
+    }
+  }
+}
+
+spec fn has_neighbors_in_order(positions: [Size], numbers: [Factored], ordering: Ordering) -> Bool {
+  (every at in positions { at < numbers.size }) and every i in 1..positions.size {
+    belongs_before(positions[i - 1], positions[i], numbers, ordering)
+  }
+}
+
+// Whether a ranking has to give position a before position b.
+spec fn belongs_before(a: Size, b: Size, numbers: [Factored], ordering: Ordering) -> Bool {
+  x = numbers.get(a) else return false
+  y = numbers.get(b) else return false
+  if x == y { return a < b }
+  match ordering {
+    :smallest_first => order.is_less(x.terms, y.terms)
+    :largest_first => order.is_less(y.terms, x.terms)
+  }
+}
+
+proof fn none_is_outside(positions: [Size], start: Int, end: Int) {
+  require has_each_once(positions, start, end)
+  claim every at in positions { start <= at < end }
+
+  prove every at in positions { positions.count(it => it == at) >= 1 }
+}
+
+proof fn neighbors_give_ranking(positions: [Size], numbers: [Factored], ordering: Ordering) {
+  require has_neighbors_in_order(positions, numbers, ordering)
+  decreases positions.size
+  claim is_ranked(positions, numbers, ordering)
+
+  if positions.size >= 2 {
+    spec last = positions.size - 1
+    neighbors_give_ranking(positions[..last], numbers, ordering)
+    prove every i in 0..last - 1 {
+      belongs_before(positions[i], positions[last], numbers, ordering)
+    } by {
+      belonging_is_transitive(positions[i], positions[last - 1], positions[last], numbers, ordering)
+    }
+  }
+}
+
+proof fn belonging_is_transitive(
+  a: Size,
+  b: Size,
+  c: Size,
+  numbers: [Factored],
+  ordering: Ordering,
+) {
+  require belongs_before(a, b, numbers, ordering), belongs_before(b, c, numbers, ordering)
+  claim belongs_before(a, c, numbers, ordering)
+
+  spec (x, y, z) = (numbers[a].terms, numbers[b].terms, numbers[c].terms)
+  if order.is_less(x, y) and order.is_less(y, z) { order.less_is_transitive(x, y, z) }
+  if order.is_less(z, y) and order.is_less(y, x) { order.less_is_transitive(z, y, x) }
 }
