@@ -37,6 +37,11 @@ pub fn rank(
 
   claim before Factored.compare(_, _, limit) { limit == max_work }
 
+  // No order that the numbers come in makes it slow.
+  claim if succeeds {
+    Factored.compare.calls.size <= numbers.size * halvings(numbers.size)
+  }
+
   positions = rank_between(numbers, 0, numbers.size, ordering, max_work) else return :undecided
   proof neighbors_give_ranking(positions, numbers, ordering)
   :settled(positions)
@@ -65,10 +70,14 @@ fn rank_between(
   }
 
   claim before Factored.compare(_, _, limit) { limit == max_work }
+  claim if succeeds {
+    Factored.compare.calls.size <= (end - start) * halvings(end - start)
+  }
 
   if start == end { return [] }
   if end - start == 1 { return [start] }
   middle = (start + end) / 2
+  proof more_take_more_halvings(middle - start, end - middle)
   earlier = try rank_between(numbers, start, middle, ordering, max_work)
   later = try rank_between(numbers, middle, end, ordering, max_work)
   proof none_is_outside(earlier, start, middle)
@@ -102,6 +111,8 @@ fn merge(
     }
   }
 
+  claim if succeeds { Factored.compare.calls.size <= earlier.size + later.size }
+
   var merged = List<Size>(), i = 0, j = 0
   while i < earlier.size and j < later.size {
     invariant 0 <= i <= earlier.size and 0 <= j <= later.size and merged.size == i + j
@@ -116,6 +127,7 @@ fn merge(
         and (j == later.size or belongs_before(last, later[j], numbers, ordering))
     }
 
+    invariant Factored.compare.calls.size == i + j
     decreases earlier.size + later.size - i - j
 
     is_earlier_first = match numbers[earlier[i]].compare(numbers[later[j]], max_work) {
@@ -171,6 +183,22 @@ spec fn belongs_before(a: Size, b: Size, numbers: [Factored], ordering: Ordering
     :smallest_first => order.is_less(x.terms, y.terms)
     :largest_first => order.is_less(y.terms, x.terms)
   }
+}
+
+// The base-2 logarithm, rounded up.
+spec fn halvings(size: Int) -> Int {
+  decreases size
+  claim result >= 0
+
+  if size <= 1 { 0 } else { 1 + halvings((size + 1) / 2) }
+}
+
+proof fn more_take_more_halvings(fewer: Int, more: Int) {
+  require fewer <= more
+  decreases more
+  claim halvings(fewer) <= halvings(more)
+
+  if fewer > 1 { more_take_more_halvings((fewer + 1) / 2, (more + 1) / 2) }
 }
 
 proof fn none_is_outside(positions: [Size], start: Int, end: Int) {
