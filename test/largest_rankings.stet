@@ -1,0 +1,56 @@
+// Ranks the largest numbers, a long list, and 2,001 probabilities against the clock.
+
+import primepowers {
+  Factored, Ordering, Problem, binomial, default_max_factors, factorial, from_int, from_ratio, rank,
+}
+import random
+
+fn check(what: Str, holds: Bool) {
+  if not holds { panic("wrong: {what}") }
+}
+
+// Each of these rankings takes under half a second on an idle machine.
+fn check_speed(what: Str, chances: [Factored]) {
+  for ordering in Ordering.all {
+    start = Clock.monotonic()
+    check(what, rank(chances, ordering) != :undecided)
+    if Clock.monotonic() - start > 5s { panic("{what} took more than a few seconds") }
+  }
+}
+
+// The chance of each count of wins in 2,000 games.
+fn chances_of_wins(percent: Int) -> List<Factored> fails Problem {
+  (win, loss) = (from_ratio(percent, 100), from_ratio(100 - percent, 100))
+  var chances = List<Factored>()
+  for k in 0..=2_000 {
+    chances.push(binomial(2_000, k).mul(win.pow(k)).mul(loss.pow(2_000 - k)))
+  }
+
+  chances
+}
+
+fn main() {
+  var rng = random.new(1)
+  for percent in [50, 37] {
+    var chances = chances_of_wins(percent)
+    check_speed("rising and then falling", chances)
+    rng.shuffle(edit chances)
+    check_speed("shuffled", chances)
+    :settled(positions) = rank(chances) else panic("undecided")
+    check_speed("already ranked", positions.map(at => chances[at]))
+    check_speed("all equal", List.filled(chances.size, chances[0]))
+  }
+
+  // Each of 1 to 1,000 comes up about a hundred times.
+  values = List.filled_by(100_000, _ => 1 + rng.below(1_000))
+  var expected = List.filled_by(values.size, at => at)
+  expected.sort_by_int(at => values[at])
+  :settled(ranked) = rank(values.map(value => from_int(value))) else panic("undecided")
+  check("a long list", ranked == expected)
+
+  // n! is about 1.6 * 10^756,570,556, and its nth root about 36,787,947.8.
+  n = default_max_factors
+  huge = factorial(n)
+  numbers = [huge, from_int(10).pow(756_570_556), huge.root(n), from_int(36_787_948), huge]
+  check("the largest numbers", rank(numbers, :largest_first) == :settled([0, 4, 1, 3, 2]))
+}
