@@ -36,6 +36,32 @@ fn main() {
 }
 ```
 
+To see which outcomes are likeliest, rank their chances. That gives their positions in your list, so
+each can stay beside its own label:
+
+```stet
+import local/primepowers { binomial, from_int, rank }
+
+fn main() {
+  // How four tosses of a coin can fall.
+  labels = ["no heads", "one head", "two heads", "three heads", "four heads"]
+  chances = [0, 1, 2, 3, 4].map(heads => binomial(4, heads).div(from_int(16)))
+  match rank(chances, :largest_first) {
+    :settled(positions) => {
+      for at in positions { Console.print("{labels[at]}: {chances[at].to_fraction()}") }
+    }
+    :undecided => Console.print("that needs a higher max_work")
+  }
+}
+```
+```text
+two heads: 3/8
+one head: 1/4
+three heads: 1/4
+no heads: 1/16
+four heads: 1/16
+```
+
 demo/main.stet has more. Build it with `stet build demo/main.stet -o tmp/demo`.
 
 ## Calls
@@ -51,6 +77,7 @@ no answer, such as `from_int(0)` or the remainder of a fraction, fails with a `P
 | Classify | `a.is_whole()`, `a.is_rational()`, `a.is_perfect_power()`, `a.is_power(degree)` |
 | Ask about a whole number | `a.divisor_count()`, `a.trailing_zeros()`, `a.trailing_zeros(base)`, `a.remainder(modulus)` |
 | Compare | `a.compare(b)`, which is `:less`, `:equal`, `:greater` or `:undecided` |
+| Rank a list | `rank(numbers)` from the smallest, or `rank(numbers, :largest_first)` |
 | Read as a decimal | `a.to_scientific(digits)`, `a.to_fixed(places)`, `a.digit_count()` for a whole number |
 | Read the exponents | `a.terms`, each with a `prime` and an `exponent`, or `a.exponent_of(prime)` |
 | Expand | `a.to_int()`, `a.to_nat()` for a `big.Nat`, `a.to_fraction()` for two of them |
@@ -62,6 +89,10 @@ answer or as "undecided". A `Scientific` has its `digits` as a `big.Nat` and its
 `big.Integer`. A `Fixed` has its `digits` and its `places`, and a digit count is a `big.Nat`. The
 second argument of `to_scientific` and `to_fixed` is the rounding: `:down`, `:up` or the default,
 `:nearest`, which takes an exact tie to the even digit.
+
+A ranking is `:settled(positions)`, counted from 0. Equal numbers keep the order that they have in
+your list, in both directions, so one direction isn't always the reverse of the other. If it meets
+two numbers that are too close to order within `max_work`, the whole ranking is `:undecided`.
 
 ## Limits
 A prime, and an exponent's numerator and denominator, are each below 2^63 in size. The other limits
@@ -79,6 +110,11 @@ A comparison's first pass has no limit, and orders all but very close numbers. I
 adds about 25 microseconds. If two numbers differ in more than about 5 million terms, the default
 `max_work` allows no second pass. So the geometric mean of 1 to 10^8 is told from a decimal that has
 12 of its digits, but needs a higher limit for 13.
+
+In a ranking, `max_work` is for each comparison, and not for all of them together. The 2,001 chances
+of 2,000 tosses are ranked in under half a second, shuffled or not, and a million small fractions in
+about 40 s. The time also grows with the numbers' terms, so 2,001 chances from the middle of a
+million tosses take up to 4 s.
 
 A reading's first pass has no limit either, and works to 192 bits however many digits you ask for.
 That nearly always settles 20 digits, and always settles a tie or an exact answer of up to 18. It
@@ -118,6 +154,10 @@ test. What's marked † relies on his result, and has `sinclair_is_right()` as a
   multiplications of big numbers, each rounded to no more words than the square root of `max_work`.
   That bounds their number and their size separately. The total of words multiplied is only
   estimated.
+- **Rankings.** A settled ranking has every position of your list exactly once, in the true order
+  of the numbers. Equal numbers keep the order that you gave them in. A ranking is undecided only if
+  `compare` says that of two of your numbers, at the same `max_work`. It compares n numbers at most
+  n * log2(n) times, with the logarithm rounded up, and each time with your `max_work`.
 - **No guessed digits.** A settled reading's digits and power of ten are the exact value, rounded
   once in the way that you asked. Down is never above the number, and up is never below it. Two work
   limits never settle a reading differently, and a digit count is exact. A root is found by Newton's
@@ -145,12 +185,13 @@ proved.stet has the laws that join several calls.
   composite numbers that each pass all but one witness.
 - That factoring finishes, and doesn't panic.
 - That a comparison does decide, given enough work. The proofs would let it say undecided of any two
-  numbers that differ.
+  numbers that differ. So it's also only tested that a list of different numbers does get ranked.
 - That a reading does settle, and doesn't panic. The proofs would let any of them say undecided. So
   it's only tested that short ties and exact answers take no work, that the default limit is enough
   for everyday readings, that a higher limit keeps a reading settled, and that an answer which is
   two digits too long is refused and never undecided.
 - That a reading's divisions and its check of an answer's length don't multiply out a huge number.
+- That a ranking expands no number, and takes a few seconds at most for 2,001 probabilities.
 - Which `Problem` a refusal gives, and printing.
 - That a call's time grows about as the number of terms does, whatever their exponents.
 

@@ -1,6 +1,6 @@
 // A tour of the package: a few questions whose working is far larger than their answers.
 
-import primepowers { binomial, factorial, from_int, multinomial }
+import primepowers { binomial, factorial, from_int, multinomial, rank }
 
 fn main() {
   // There are about 10^28 bridge deals. In how many does each player get one ace?
@@ -18,6 +18,22 @@ fn main() {
   even_split = binomial(1_000_000, 500_000).div(from_int(2).pow(1_000_000))
   Console.print("Half of a million tosses are heads with chance {even_split.to_fixed(6)}")
   Console.print("1000000! is about {huge.to_scientific(5)}, and has {huge.digit_count()} digits")
+
+  // A ranking gives positions, so each chance stays beside its label.
+  splits = [[4, 3, 3, 3], [4, 4, 3, 2], [5, 3, 3, 2], [5, 4, 3, 1]]
+  suit_orders = [4, 12, 12, 24]
+  var chances = List<primepowers.Factored>()
+  for at, split in splits {
+    var hands = from_int(suit_orders[at])
+    for cards in split { hands = hands.mul(binomial(13, cards)) }
+    chances.push(hands.div(binomial(52, 13)))
+  }
+
+  if rank(chances, :largest_first) is :settled(positions) {
+    for at in positions {
+      Console.print("A hand's suits split {splits[at]} with chance {chances[at].to_fixed(4)}")
+    }
+  }
 
   // Roots are exact too.
   root = factorial(10).root(2)
