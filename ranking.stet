@@ -236,5 +236,7 @@ proof fn belonging_is_transitive(
 
   spec (x, y, z) = (numbers[a].terms, numbers[b].terms, numbers[c].terms)
   if order.is_less(x, y) and order.is_less(y, z) { order.less_is_transitive(x, y, z) }
+
+  // From the largest, the same chain runs the other way.
   if order.is_less(z, y) and order.is_less(y, x) { order.less_is_transitive(z, y, x) }
 }

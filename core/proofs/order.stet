@@ -92,19 +92,6 @@ pub proof fn less_is_transitive(a: [Term], b: [Term], c: [Term]) {
   finer_scale_keeps_order(a, b, product_of_denominators(c), scale)
   finer_scale_keeps_order(b, c, product_of_denominators(a), scale)
   finer_scale_keeps_order(a, c, product_of_denominators(b), scale)
-  fractions_are_transitive(
-    product(a, scale),
-    product(a, -scale),
-    product(b, scale),
-    product(b, -scale),
-    product(c, scale),
-    product(c, -scale),
-  )
-}
-
-proof fn fractions_are_transitive(a: Int, b: Int, c: Int, d: Int, e: Int, f: Int) {
-  require b >= 1, d >= 1, f >= 1, a * d < c * b, c * f < e * d
-  claim a * f < e * b
 }
 
 proof fn finer_scale_keeps_order(a: [Term], b: [Term], factor: Int, scale: Int) {
@@ -150,10 +137,7 @@ proof fn scaling_raises_term(term: Term, scale: Int, factor: Int) {
 
   spec (top, bottom) = (term.exponent.numerator, term.exponent.denominator)
   spec count = top * (scale / bottom)
-  prove top * scale == count * bottom
-  prove top * scale / bottom == count
   prove top * (scale * factor) == count * factor * bottom
-  prove top * (scale * factor) / bottom == count * factor
   if count >= 0 { power_of_power(term.prime, count, factor) } else { powers.of_one(factor) }
 }
 
