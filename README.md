@@ -128,13 +128,13 @@ can be passed. A reading that needs more stays undecided. For a small number, th
 hundreds of millions of digits, which also needs `max_digits` raised.
 
 ## What's proved
-One fact is taken from the literature: Sinclair found by a search that no composite number below
-2^64 passes the Miller-Rabin test for his seven witnesses. The code is proved to run exactly that
-test. What's marked † relies on his result, and has `sinclair_is_right()` as a condition.
+One fact is assumed: that no composite number below 2^64 passes the Miller-Rabin test for primes
+with Sinclair's seven witnesses. He found that by a search, and the code is proved to run exactly
+that test. What's marked † relies on his result, and has `sinclair_is_right()` as a condition.
 
-- **One form.** Every list has rising bases, no exponent of 0, and exponents in lowest terms. Every
-  base is prime†, and so equal numbers have identical lists†, whether they're integers, fractions or
-  roots.
+- **One form.** A number's primes are listed in rising order, and its exponents are in lowest terms
+  and never 0. Each prime really is one†, so equal numbers have identical lists†, whether they're
+  integers, fractions or roots.
 - **The numbers that you pass in.** The terms of `from_int` and `from_ratio` multiply back to what
   was given. They're refused only for an argument below 1.
 - **Counts.** The terms of a factorial, permutation, binomial or multinomial multiply out to its
@@ -150,32 +150,32 @@ test. What's marked † relies on his result, and has `sinclair_is_right()` as a
   when its exponents say so. A fraction is called whole exactly when it's an integer†.
 - **No guesses.** If a comparison says less or greater, that's true of the numbers, and it says
   equal exactly when the lists are identical.
-- **The work limit.** After its first pass, a comparison makes at most `max_work` / 50
-  multiplications of big numbers, each rounded to no more words than the square root of `max_work`.
-  That bounds their number and their size separately. The total of words multiplied is only
-  estimated.
 - **Rankings.** A settled ranking has every position of your list exactly once, in the true order
   of the numbers. Equal numbers keep the order that you gave them in. A ranking is undecided only if
-  `compare` says that of two of your numbers, at the same `max_work`. It compares n numbers at most
-  n * log2(n) times, with the logarithm rounded up, and each time with your `max_work`.
-- **No guessed digits.** A settled reading's digits and power of ten are the exact value, rounded
-  once in the way that you asked. Down is never above the number, and up is never below it. Two work
-  limits never settle a reading differently, and a digit count is exact. A root is found by Newton's
-  method and a power of ten by an estimate, and both are checked on every call.
+  `compare` says that of two of your numbers, at the same `max_work`. It makes at most n * log2(n)
+  comparisons for n numbers, with the logarithm rounded up, and each may spend all of `max_work`.
+- **No guessed digits.** A settled reading's `digits` and `power` are the exact value, rounded once
+  in the way that you asked. Down is never above the number, and up is never below it. Two work
+  limits never settle a reading differently, and a digit count is exact. Printing them as a decimal
+  is only tested.
 - **A reading is refused** only for too few digits or places, an answer that's longer than
-  `max_digits`, or a digit count of a number that isn't whole. No longer answer is ever given.
-- **A reading's work.** Its finer passes make at most `max_work` / 50 products and quotients of
-  rounded numbers. Each product is rounded to the first pass's 192 bits, or to no more words than
-  the square root of `max_work`. As with a comparison, the total of words is only estimated.
+  `max_digits`, or a digit count of a number that isn't whole. No decimal is over that limit.
+- **Part of the work limit.** After its first pass, a comparison or a reading multiplies big numbers
+  at most `max_work` / 50 times. Each product is rounded to no more 64-bit words than the square
+  root of `max_work`, or three if that's more. That the whole cost stays within `max_work` is only
+  an estimate, and a reading's exact arithmetic, such as checking its length, isn't counted.
 - **Expansions and remainders** are exactly those of the number, and a fraction is in lowest
   terms†. An expansion is refused only if the number is the wrong kind or too long.
 - **Divisor counts† and trailing zeros†** are those of the expanded number.
 - **No arithmetic overflows, and no index is out of range,** apart from two counters that would have
   to reach 2^63.
 
-These are about calls that return. A few assumptions, such as that a number which fails the
-Miller-Rabin test can be split, are checked as the code runs, and would panic. The proofs also rely
-on the claims of Stet's `big` package.
+Nothing is proved about how long a call takes, or how much memory it needs. So a ranking can keep to
+its count of comparisons and still be slow, if its list has a number with very many primes.
+
+The rules are about calls that return. A few steps are checked on every call, and would panic rather
+than give a wrong answer: splitting a number that isn't prime, and finding a reading's roots and its
+power of ten. The proofs also rely on the claims of Stet's `big` package.
 
 core/numbers.stet and core/decimals.stet have the arithmetic that the claims are written in, and
 proved.stet has the laws that join several calls.
@@ -191,7 +191,8 @@ proved.stet has the laws that join several calls.
   for everyday readings, that a higher limit keeps a reading settled, and that an answer which is
   two digits too long is refused and never undecided.
 - That a reading's divisions and its check of an answer's length don't multiply out a huge number.
-- That a ranking expands no number, and takes a few seconds at most for 2,001 probabilities.
+- That a ranking expands no number, and takes a few seconds at most for the 2,001 chances of 2,000
+  tosses. REVIEWS.md has lists of that length that take minutes.
 - Which `Problem` a refusal gives, and printing.
 - That a call's time grows about as the number of terms does, whatever their exponents.
 
