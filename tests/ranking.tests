@@ -56,6 +56,22 @@ test "huge and tiny numbers are ranked without being expanded" {
   expect rank(numbers, :largest_first) == :settled([3, 1, 0, 2, 4])
 }
 
+test "huge numbers that differ by a part in 10^18 take no work" {
+  huge = factorial(10_000_000)
+  hair = from_ratio(1_000_000_000_000_000_001, 1_000_000_000_000_000_000)
+  numbers = [huge, huge.mul(hair), huge.div(hair), huge]
+  expect rank(numbers, :smallest_first, max_work: 0) == :settled([2, 0, 3, 1])
+  expect rank(numbers, :largest_first, max_work: 0) == :settled([1, 0, 3, 2])
+}
+
+test "small factors beside the largest exponents take no work" {
+  (huge, three) = (from_int(2).pow(Int.max_value()), from_int(3))
+  tiny = huge.reciprocal()
+  numbers = [huge.mul(three), huge.mul(three.root(2)), huge, tiny, tiny.div(three)]
+  expect rank(numbers, :smallest_first, max_work: 0) == :settled([4, 3, 2, 1, 0])
+  expect rank(numbers, :largest_first, max_work: 0) == :settled([0, 1, 2, 3, 4])
+}
+
 test "the chances of 2,000 tosses rise from both ends to the middle" {
   var rising = List<Size>(), falling: List<Size> = [1_000]
   for k in 0..1_000 {
