@@ -37,7 +37,9 @@ pub fn rank(
 
   claim before Factored.compare(_, _, limit) { limit == max_work }
 
-  // No order that the numbers come in makes it slow.
+  // A comparison goes through both numbers' terms, and one number may meet all the others. So only
+  // numbers that agree to ten digits are worth one.
+  claim before Factored.compare(a, b, _) { order.are_close(a.terms, b.terms) }
   claim if succeeds {
     Factored.compare.calls.size <= numbers.size * halvings(numbers.size)
   }

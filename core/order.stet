@@ -300,6 +300,19 @@ pub spec fn is_less(a: [Term], b: [Term]) -> Bool {
   product(a, scale) * product(b, -scale) < product(b, scale) * product(a, -scale)
 }
 
+// Whether a and b agree to ten digits, in that neither is over the other by a part in 10^10.
+pub spec fn are_close(a: [Term], b: [Term]) -> Bool {
+  has_ratio_below(a, b, 10_000_000_001, 10_000_000_000)
+    and has_ratio_below(b, a, 10_000_000_001, 10_000_000_000)
+}
+
+// Whether a/b is less than top/bottom, by the same means as `is_less`.
+pub spec fn has_ratio_below(a: [Term], b: [Term], top: Int, bottom: Int) -> Bool {
+  scale = common_scale(a, b)
+  product(a, scale) * product(b, -scale) * bottom.power(scale)
+    < product(b, scale) * product(a, -scale) * top.power(scale)
+}
+
 pub spec fn common_scale(a: [Term], b: [Term]) -> Int {
   claim result >= 1
 
