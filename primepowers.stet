@@ -8,6 +8,7 @@ must only panic explicitly
 
 import big { Integer, Nat }
 import ./core/bound
+import ./core/bracket { Bracket }
 import ./core/decimals { is_rounded, is_scientific, rounds_to_at_least, ten_to }
 import ./core/expand
 import ./core/exponent as exponents { fits }

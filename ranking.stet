@@ -7,7 +7,9 @@ pub type Ordering = smallest_first | largest_first
 // Returns the numbers' positions, counted from 0, in order of size. Either way round, equal numbers
 // keep the order that they have in the list.
 //
-// Each comparison may spend max_work. If one is undecided, then so is the ranking.
+// It makes one rough pass over each number's terms, as a reading does, and only compares those that
+// are too close for that to order. Each comparison may spend max_work. If one is undecided, then so
+// is the ranking.
 pub fn rank(
   numbers: [Factored],
   ordering: Ordering = :smallest_first,
@@ -44,7 +46,10 @@ pub fn rank(
     Factored.compare.calls.size <= numbers.size * halvings(numbers.size)
   }
 
-  positions = rank_between(numbers, 0, numbers.size, ordering, max_work) else return :undecided
+  brackets = numbers.map(number => Bracket.of(number.terms))
+  positions =
+    rank_between(numbers, brackets, 0, numbers.size, ordering, max_work) else return :undecided
+
   proof neighbors_give_ranking(positions, numbers, ordering)
   :settled(positions)
 }
@@ -53,6 +58,7 @@ pub fn rank(
 // allow(deep-input): each level halves the range.
 fn rank_between(
   numbers: [Factored],
+  brackets: [Bracket],
   start: Size,
   end: Size,
   ordering: Ordering,
@@ -80,15 +86,16 @@ fn rank_between(
   if end - start == 1 { return [start] }
   middle = (start + end) / 2
   proof more_take_more_halvings(middle - start, end - middle)
-  earlier = try rank_between(numbers, start, middle, ordering, max_work)
-  later = try rank_between(numbers, middle, end, ordering, max_work)
+  earlier = try rank_between(numbers, brackets, start, middle, ordering, max_work)
+  later = try rank_between(numbers, brackets, middle, end, ordering, max_work)
   proof none_is_outside(earlier, start, middle)
   proof none_is_outside(later, middle, end)
-  merge(numbers, earlier, later, ordering, max_work)
+  merge(numbers, brackets, earlier, later, ordering, max_work)
 }
 
 fn merge(
   numbers: [Factored],
+  brackets: [Bracket],
   earlier: [Size],
   later: [Size],
   ordering: Ordering,
@@ -129,10 +136,10 @@ fn merge(
         and (j == later.size or belongs_before(last, later[j], numbers, ordering))
     }
 
-    invariant Factored.compare.calls.size == i + j
+    invariant Factored.compare.calls.size <= i + j
     decreases earlier.size + later.size - i - j
 
-    is_earlier_first = match numbers[earlier[i]].compare(numbers[later[j]], max_work) {
+    is_earlier_first = match compare_at(numbers, brackets, earlier[i], later[j], max_work) {
       :less => ordering == :smallest_first
       :equal => true
       :greater => ordering == :largest_first
@@ -151,6 +158,19 @@ fn merge(
   merged.extend(earlier[i..])
   merged.extend(later[j..])
   merged
+}
+
+// Orders the numbers at two positions, and leaves their terms alone if their brackets are apart.
+fn compare_at(
+  numbers: [Factored],
+  brackets: [Bracket],
+  a: Size,
+  b: Size,
+  max_work: Size,
+) -> Comparison {
+  if brackets[a].is_below(brackets[b]) { return :less }
+  if brackets[b].is_below(brackets[a]) { return :greater }
+  numbers[a].compare(numbers[b], max_work)
 }
 
 // The claims are written in terms of these definitions.

@@ -1,7 +1,7 @@
 // Holds rankings to the rule for their time, on lists that are too large for the gate. Build it
 // with `stet build slow/long_rankings.stet -o tmp/long_rankings`.
 
-import primepowers { Factored, Ordering, Problem, factorial, from_int, permutations }
+import primepowers { Factored, Problem, factorial, from_int, from_ratio, one, permutations }
 import random
 import /test/support/ranking_time { check_ranking, run }
 
@@ -23,4 +23,16 @@ fn main() {
   })
 
   check_shuffled("10,000 roots of 1/k!", 10_000, k => factorial(k).reciprocal().root(k))
+
+  // Equal numbers are told by their terms, once for each level of the merge.
+  var primes = one()
+  for term in factorial(8_000).terms { primes = primes.mul(from_int(term.prime)) }
+  check_ranking(
+    "100,000 equal numbers",
+    List.filled(100_000, primes),
+    :smallest_first,
+    run(0, 99_999),
+  )
+
+  check_shuffled("a million fractions", 1_000_000, k => from_ratio(k + 1, k))
 }

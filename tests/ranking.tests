@@ -140,6 +140,56 @@ test "a limit that orders one close pair ranks a hundred of them" {
   expect rank(numbers, :largest_first, max_work / 2) == :undecided
 }
 
+// A merge sort that asks `compare` about every pair that it meets.
+// allow(deep-input): each level halves the range.
+fn rank_by_comparing(
+  numbers: [Factored],
+  start: Size,
+  end: Size,
+  ordering: Ordering,
+  max_work: Size,
+) -> List<Size>? {
+  if end - start <= 1 { return List.filled(end - start, start) }
+  middle = (start + end) / 2
+  var earlier = try rank_by_comparing(numbers, start, middle, ordering, max_work)
+  var later = try rank_by_comparing(numbers, middle, end, ordering, max_work)
+  var merged = List<Size>()
+  while not earlier.is_empty() and not later.is_empty() {
+    answer = numbers[earlier[0]].compare(numbers[later[0]], max_work)
+    if answer == :undecided { return none }
+    is_swapped = answer == if ordering == :smallest_first { :greater } else { :less }
+    merged.push(if is_swapped { later.remove(0) } else { earlier.remove(0) })
+  }
+
+  merged + earlier + later
+}
+
+// Four numbers that fall from 1 by a hair at a time. Each pair takes its own amount of work.
+fn hairs_apart() -> List<Factored> {
+  var numbers: List<Factored> = [one()]
+  for step in 0..3 { numbers.push(numbers[step].mul(barely_below_one(10 * step))) }
+  numbers
+}
+
+test "a close pair that a ranking doesn't meet can't leave it undecided" {
+  numbers = hairs_apart()
+  expect numbers[1].compare(numbers[3], max_work: 18_000) == :undecided
+  expect rank(numbers, :largest_first, max_work: 18_000) == :settled([0, 1, 2, 3])
+}
+
+test "a ranking is settled at every limit that's enough for comparing alone" (
+  picks: Picks,
+  ordering: Ordering,
+) {
+  pool = hairs_apart() + [from_ratio(1, 2), from_int(2)]
+  numbers = picks.map(pick => pool[pick % 6])
+  for max_work in 0..=22_000 by 2_000 {
+    if rank_by_comparing(numbers, 0, numbers.size, ordering, max_work) is some(expected) {
+      expect rank(numbers, ordering, max_work) == :settled(expected)
+    }
+  }
+}
+
 test "a ranking prints as its positions, or as undecided" {
   numbers = [one(), barely_below_one()]
   expect "{rank(numbers)}" == "[1, 0]"

@@ -20,8 +20,8 @@ pub fn product_of(pieces: [Piece]) -> Factored {
   product
 }
 
-// This is below 1 by about 2 * 10^-54.
-pub fn barely_below_one() -> Factored {
-  n = 1_000_000_000_000_000_000
+// This is below 1 by about 2 * 10^-54. Another offset gives it other primes.
+pub fn barely_below_one(offset: Int = 0) -> Factored {
+  n = 1_000_000_000_000_000_000 + offset
   from_int(n).mul(from_int(n + 2).pow(3)).div(from_int(n + 1).pow(3).mul(from_int(n + 3)))
 }
