@@ -5,8 +5,11 @@ import big { Integer }
 import ./bound { Rounding }
 import ./decimals { is_bound }
 import ./estimate { Estimate, Radicals }
-import ./order { has_ratio_below, is_less }
+import ./order { is_less, is_nearly_at_most }
+import ./proofs/powers
 import ./terms as lists { Term }
+
+part proofs/bracket
 
 // The precision of the estimates. An exponent of up to 2^63 uses up about 64 of these bits, and a
 // long list of terms up to 48 more, which leaves more than a bracket keeps.
@@ -18,9 +21,13 @@ type Units = Int where 1 << 60 <= it <= 1 << 62
 type Shift = i128 where -(1 << 125) <= it <= 1 << 125
 
 // The range from `units` to two more, where a unit is 2^shift. That's 17 digits or more.
-pub type Bracket { units: Units, shift: Shift }
+pub type Bracket { units: Units, shift: Shift, pub readonly terms: ProofOnly<List<Term>> }
+  claim is_bound(@terms, :down, @units * two_to(@shift), two_to(-@shift))
+  claim is_bound(@terms, :up, (@units + 2) * two_to(@shift), two_to(-@shift))
 
 pub fn Bracket.of(terms: [Term]) -> Bracket {
+  claim result.terms == terms
+
   radicals = Radicals.of(terms)
   low = radicals.estimate(Rounding { direction: :down, bits: estimate_bits })
   high = radicals.estimate(Rounding { direction: :up, bits: estimate_bits })
@@ -31,13 +38,25 @@ pub fn Bracket.of(terms: [Term]) -> Bracket {
     panic("the estimates are within a unit")
   }
 
-  Bracket { units, shift: narrowed(shift) else panic("no number is that long") }
+  proof rounding_outward_keeps_bound(terms, low, units, shift.value())
+  proof rounding_outward_keeps_bound(terms, high, units + 2, shift.value())
+  Bracket {
+    units,
+    shift: narrowed(shift) else panic("no number is that long"),
+    terms: proof_only(terms),
+  }
 }
 
 fn narrowed(shift: Integer) -> Shift? { Shift.of(try shift.to_i128()) }
 
 // Divides the estimate by 2^shift, and rounds down.
 fn whole_units(estimate: Estimate, shift: Integer) -> Units? {
+  claim if result is some(units) {
+    spec top = estimate.top.value() * two_to(-shift.value())
+    spec bottom = estimate.bottom.value() * two_to(shift.value())
+    units * bottom <= top < (units + 1) * bottom
+  }
+
   quotient = if shift.negative {
     estimate.top.shl(shift.magnitude).divided_by(estimate.bottom, estimate_bits)
   } else {
@@ -49,7 +68,18 @@ fn whole_units(estimate: Estimate, shift: Integer) -> Units? {
 
 // Whether all of this range is below all of the other.
 pub fn Bracket.is_below(self, other: Bracket) -> Bool {
+  claim if result { is_less(@terms, other.terms) } else { is_nearly_at_most(other.terms, @terms) }
+
+  proof ranges_give_order(self, other)
   gap = other.shift - @shift
+  proof power_grows_with_exponent(2, 3, gap.abs())
   if gap.abs() > 2 { return gap > 0 }
   i128(@units + 2) << Int(max(-gap, 0)) < i128(other.units) << Int(max(gap, 0))
+}
+
+// A negative power counts as 1, so 2^n is the fraction two_to(n) / two_to(-n).
+spec fn two_to(n: Int) -> Int {
+  claim result >= 1
+
+  Int(2).power(n)
 }

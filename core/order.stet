@@ -300,10 +300,14 @@ pub spec fn is_less(a: [Term], b: [Term]) -> Bool {
   product(a, scale) * product(b, -scale) < product(b, scale) * product(a, -scale)
 }
 
-// Whether a and b agree to ten digits, in that neither is over the other by a part in 10^10.
+// Whether a and b agree to ten digits.
 pub spec fn are_close(a: [Term], b: [Term]) -> Bool {
+  is_nearly_at_most(a, b) and is_nearly_at_most(b, a)
+}
+
+// Whether a is over b by less than a part in 10^10, if at all.
+pub spec fn is_nearly_at_most(a: [Term], b: [Term]) -> Bool {
   has_ratio_below(a, b, 10_000_000_001, 10_000_000_000)
-    and has_ratio_below(b, a, 10_000_000_001, 10_000_000_000)
 }
 
 // Whether a/b is less than top/bottom, by the same means as `is_less`.

@@ -56,3 +56,76 @@ pub proof fn bound_can_be_scaled(
     product(terms, scale) * (bottom * factor).power(scale),
   )
 }
+
+// If x is at most a/b and y is at least c/d, then x/y is at most the ratio of those fractions.
+pub proof fn bounds_give_ratio(
+  x: [Term],
+  a: Int,
+  b: Int,
+  y: [Term],
+  c: Int,
+  d: Int,
+  top: Int,
+  bottom: Int,
+) {
+  require is_bound(x, :up, a, b), is_bound(y, :down, c, d), top >= 1, bottom >= 1
+  require a * d * bottom < c * b * top
+  claim order.has_ratio_below(x, y, top, bottom)
+
+  spec scale = common_scale(x, y)
+  bound_holds_at_scale(x, :up, a, b, common_scale(y, []), scale)
+  bound_holds_at_scale(y, :down, c, d, common_scale(x, []), scale)
+  powers.grows_strictly(a * d * bottom, c * b * top, scale)
+  power_of_product(a * d, bottom, scale)
+  power_of_product(a, d, scale)
+  power_of_product(c * b, top, scale)
+  power_of_product(c, b, scale)
+  fractions_keep_apart(
+    product(x, scale) * bottom.power(scale),
+    product(x, -scale),
+    a.power(scale) * bottom.power(scale),
+    b.power(scale),
+    c.power(scale) * top.power(scale),
+    d.power(scale),
+    product(y, scale) * top.power(scale),
+    product(y, -scale),
+  )
+}
+
+// If p/q <= a/b < c/d <= r/s, then p/q < r/s.
+proof fn fractions_keep_apart(p: Int, q: Int, a: Int, b: Int, c: Int, d: Int, r: Int, s: Int) {
+  require q >= 1, b >= 0, d >= 1, s >= 1, a >= 0
+  require p * b <= a * q, a * d < c * b, c * s <= r * d
+  claim p * s < r * q
+
+  order_is_transitive(r, s, a, b, c, d)
+  order_is_transitive(r, s, p, q, a, b)
+}
+
+proof fn bound_holds_at_scale(
+  terms: [Term],
+  direction: Direction,
+  top: Int,
+  bottom: Int,
+  factor: Int,
+  scale: Int,
+) {
+  require is_bound(terms, direction, top, bottom),
+    factor >= 1,
+    scale == common_scale(terms, []) * factor
+  claim direction.holds(
+    top.power(scale) * product(terms, -scale),
+    product(terms, scale) * bottom.power(scale),
+  )
+
+  spec own = common_scale(terms, [])
+  spec (estimate, exact) =
+    (top.power(own) * product(terms, -own), product(terms, own) * bottom.power(own))
+  prove excess(terms, top, bottom) == exact - estimate
+  bound.powers_hold(direction, estimate, exact, factor)
+  order.own_scale_can_grow(terms, factor)
+  power_of_product(top.power(own), product(terms, -own), factor)
+  power_of_product(product(terms, own), bottom.power(own), factor)
+  power_of_power(top, own, factor)
+  power_of_power(bottom, own, factor)
+}

@@ -116,6 +116,20 @@ proof fn finer_scale_keeps_order(a: [Term], b: [Term], factor: Int, scale: Int) 
   }
 }
 
+// Multiplying a number's own scale by a factor raises its numerator and denominator to that power.
+pub proof fn own_scale_can_grow(terms: [Term], factor: Int) {
+  require factor >= 1
+
+  spec own = common_scale(terms, [])
+
+  claim product(terms, own * factor) == product(terms, own).power(factor)
+  claim product(terms, -(own * factor)) == product(terms, -own).power(factor)
+
+  common_scale_clears(terms, [])
+  scaling_is_a_power(terms, own, factor)
+  scaling_is_a_power(terms, -own, factor)
+}
+
 proof fn scaling_is_a_power(terms: [Term], scale: Int, factor: Int) {
   require factor >= 1, clears(scale, terms)
   decreases terms.size
@@ -213,7 +227,7 @@ proof fn side_order_is_ignored(a: [Term], b: [Term], scale: Int) {
   )
 }
 
-proof fn ratios_give_order(a: Int, b: Int, left: Int, right: Int) {
+pub proof fn ratios_give_order(a: Int, b: Int, left: Int, right: Int) {
   require a >= 1, b >= 1, left >= 1, right >= 1, a * right == b * left
   claim (a < b) == (left < right) and (b < a) == (right < left)
 }
