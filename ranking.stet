@@ -39,19 +39,34 @@ pub fn rank(
 
   claim before Factored.compare(_, _, limit) { limit == max_work }
 
-  // A comparison goes through both numbers' terms, and one number may meet all the others. So only
-  // numbers that agree to ten digits are worth one.
+  // A bracket or a comparison goes through a number's terms, and one number may meet all the
+  // others. So each gets one bracket, and only numbers that agree to ten digits are compared.
+  claim if succeeds { Bracket.of.calls.size <= numbers.size }
   claim before Factored.compare(a, b, _) { order.are_close(a.terms, b.terms) }
   claim if succeeds {
     Factored.compare.calls.size <= numbers.size * halvings(numbers.size)
   }
 
-  brackets = numbers.map(number => Bracket.of(number.terms))
+  brackets = brackets_of(numbers)
   positions =
     rank_between(numbers, brackets, 0, numbers.size, ordering, max_work) else return :undecided
 
   proof neighbors_give_ranking(positions, numbers, ordering)
   :settled(positions)
+}
+
+fn brackets_of(numbers: [Factored]) -> List<Bracket> {
+  claim are_brackets_of(result, numbers)
+  claim if succeeds { Bracket.of.calls.size == numbers.size }
+
+  var brackets = List<Bracket>()
+  for at, number in numbers {
+    invariant are_brackets_of(brackets, numbers[..at]) and Bracket.of.calls.size == at
+
+    brackets.push(Bracket.of(number.terms))
+  }
+
+  brackets
 }
 
 // Ranks the positions from start up to end by a merge sort, or returns none if that's undecided.
@@ -65,6 +80,7 @@ fn rank_between(
   max_work: Size,
 ) -> List<Size>? {
   require start <= end <= numbers.size
+  proved require are_brackets_of(brackets, numbers)
   decreases end - start
   claim if result is some(positions) {
     positions.size == end - start and has_each_once(positions, start, end)
@@ -101,6 +117,7 @@ fn merge(
   ordering: Ordering,
   max_work: Size,
 ) -> List<Size>? {
+  proved require are_brackets_of(brackets, numbers)
   proved require has_neighbors_in_order(earlier, numbers, ordering)
   proved require has_neighbors_in_order(later, numbers, ordering)
   proved require every a in earlier {
@@ -168,12 +185,19 @@ fn compare_at(
   b: Size,
   max_work: Size,
 ) -> Comparison {
+  proved require are_brackets_of(brackets, numbers), a < numbers.size, b < numbers.size
+
   if brackets[a].is_below(brackets[b]) { return :less }
   if brackets[b].is_below(brackets[a]) { return :greater }
   numbers[a].compare(numbers[b], max_work)
 }
 
 // The claims are written in terms of these definitions.
+
+spec fn are_brackets_of(brackets: [Bracket], numbers: [Factored]) -> Bool {
+  brackets.size == numbers.size
+    and every at, number in numbers { brackets[at].terms == number.terms }
+}
 
 // Whether these are the positions from start up to end, each exactly once, and no others.
 spec fn has_each_once(positions: [Size], start: Int, end: Int) -> Bool {
