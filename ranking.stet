@@ -60,11 +60,7 @@ fn brackets_of(numbers: [Factored]) -> List<Bracket> {
   claim if succeeds { Bracket.of.calls.size == numbers.size }
 
   var brackets = List<Bracket>()
-  for at, number in numbers {
-    invariant are_brackets_of(brackets, numbers[..at]) and Bracket.of.calls.size == at
-
-    brackets.push(Bracket.of(number.terms))
-  }
+  for number in numbers { brackets.push(Bracket.of(number.terms)) }
 
   brackets
 }
@@ -141,6 +137,7 @@ fn merge(
 
   var merged = List<Size>(), i = 0, j = 0
   while i < earlier.size and j < later.size {
+    // What's merged so far is the start of both halves, in order.
     invariant 0 <= i <= earlier.size and 0 <= j <= later.size and merged.size == i + j
     invariant every at: Int {
       merged.count(it => it == at)

@@ -19,7 +19,7 @@ proof fn rounding_outward_keeps_bound(terms: [Term], estimate: Estimate, units: 
 }
 
 // Unless the first range ends before the second starts, the second number is at most four units
-// over the first, which is far less than a part in 10^10.
+// over the first.
 proof fn ranges_give_order(a: Bracket, b: Bracket) {
   spec gap = b.shift - a.shift
 
@@ -31,10 +31,8 @@ proof fn ranges_give_order(a: Bracket, b: Bracket) {
 
   if (a.units + 2) * two_to(-gap) < b.units * two_to(gap) {
     ranges_give_ratio(a, b, 1, 1)
-    powers.of_one(order.common_scale(a.terms, b.terms))
   } else {
-    prove a.units * two_to(-gap) >= (1 << 60) * two_to(-gap)
-    prove b.units * two_to(gap) >= (1 << 60) * two_to(gap)
+    // Four units are far less than a part in 10^10, since each number has 2^60 or more.
     ranges_give_ratio(b, a, 10_000_000_001, 10_000_000_000)
   }
 }

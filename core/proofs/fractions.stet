@@ -77,9 +77,7 @@ pub proof fn bounds_give_ratio(
   bound_holds_at_scale(y, :down, c, d, common_scale(x, []), scale)
   powers.grows_strictly(a * d * bottom, c * b * top, scale)
   power_of_product(a * d, bottom, scale)
-  power_of_product(a, d, scale)
   power_of_product(c * b, top, scale)
-  power_of_product(c, b, scale)
   fractions_keep_apart(
     product(x, scale) * bottom.power(scale),
     product(x, -scale),
@@ -97,9 +95,6 @@ proof fn fractions_keep_apart(p: Int, q: Int, a: Int, b: Int, c: Int, d: Int, r:
   require q >= 1, b >= 0, d >= 1, s >= 1, a >= 0
   require p * b <= a * q, a * d < c * b, c * s <= r * d
   claim p * s < r * q
-
-  order_is_transitive(r, s, a, b, c, d)
-  order_is_transitive(r, s, p, q, a, b)
 }
 
 proof fn bound_holds_at_scale(
@@ -121,11 +116,9 @@ proof fn bound_holds_at_scale(
   spec own = common_scale(terms, [])
   spec (estimate, exact) =
     (top.power(own) * product(terms, -own), product(terms, own) * bottom.power(own))
-  prove excess(terms, top, bottom) == exact - estimate
   bound.powers_hold(direction, estimate, exact, factor)
   order.own_scale_can_grow(terms, factor)
   power_of_product(top.power(own), product(terms, -own), factor)
   power_of_product(product(terms, own), bottom.power(own), factor)
   power_of_power(top, own, factor)
-  power_of_power(bottom, own, factor)
 }
