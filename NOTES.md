@@ -1,12 +1,7 @@
 # Notes
 
 ## Open questions about the spec
-- **What if two numbers in a list are too close to order within the work limit?** The ticket doesn't
-  say. Calling them equal would be a guess, and working on would break the limit. So the whole
-  ranking is undecided, and gives no positions.
-- **Is a ranking's work limit for each comparison, or for all of them together?** It's for each, so
-  a list is ranked if `compare` can order its numbers, however long it is. But a list of many very
-  close numbers can then spend the limit many times over.
+None.
 
 ## Rules that must always hold
 1. Equal numbers have identical exponent lists, however I built them.
@@ -25,6 +20,10 @@
     multiply out a huge number to give me a few digits.
 11. A ranking has every position of my list exactly once.
 12. Equal numbers keep the order that I gave them in, however I built them.
+13. A ranking's time follows the size of my list and of its numbers, and no order that I give them
+    in makes it slow.
+14. A ranking never guesses. It's the true order, with equal numbers in the order that I gave, or it
+    says undecided.
 
 ## Other rules
 - A number is a perfect power if some k of 2 or more divides all of its exponents. That holds for
@@ -61,6 +60,8 @@
   by two digits or more is refused whatever the work limit. One that's over by one may be undecided.
 - A ranking lists positions, counted from 0, from the smallest number or from the largest. Rule 12
   holds in both directions, so one isn't always the reverse of the other.
-- A ranking is made of comparisons, so rules 4, 6 and 8 hold for it. It stops at the first that's
-  undecided. Which pairs it compares depends on the list's order and the direction.
-- A couple of thousand everyday probabilities are ranked in a few seconds at most, in any order.
+- A ranking's own pass over each number is outside the work limit. It may order two numbers that
+  `compare` would call undecided at the same limit.
+- Rules 4, 6 and 8 hold for a ranking's comparisons. It stops at the first that's undecided, and
+  doesn't say which that was. Which close pairs it meets depends on the list's order and the
+  direction, and no others can leave it undecided.

@@ -111,10 +111,26 @@ adds about 25 microseconds. If two numbers differ in more than about 5 million t
 `max_work` allows no second pass. So the geometric mean of 1 to 10^8 is told from a decimal that has
 12 of its digits, but needs a higher limit for 13.
 
-In a ranking, `max_work` is for each comparison, and not for all of them together. The 2,001 chances
-of 2,000 tosses are ranked in under half a second, shuffled or not, and a million small fractions in
-about 40 s. The time also grows with the numbers' terms, so 2,001 chances from the middle of a
-million tosses take up to 4 s.
+Ranking a list takes about as long as reading 20 digits of each of its numbers once, and at most
+about twice that plus a second. That holds in both directions, whatever order the numbers come in,
+and however many are equal. Only different numbers that agree to about ten digits or more may add to
+that time.
+
+| A shuffled list of | Reading 20 digits of each | Ranking |
+|-|-|-|
+| The 2,001 chances of 2,000 tosses | 0.05 s | 0.04 s |
+| 1/10,000,000! and 2,000 small fractions | 0.2 s | 0.1 s |
+| The k-th roots of 1/k!, for k up to 2,000 | 0.3 s | 0.3 s |
+| The same, for k up to 10,000 | 3 s | 3 s |
+| A million small fractions | 4 s | 4 s |
+| 2,001 chances from the middle of a million tosses | 8 s | 8 s |
+| The chances that 50, 100, ..., 100,000 random 32-bit hashes all differ | 8 s | 8 s |
+| 150,000 equal numbers of 1,007 primes each | 9 s | 12 s |
+
+A ranking makes one pass over each number, which has no limit and places it to about 18 digits. It
+only calls `compare` for numbers that are too close for that to order. `max_work` is for each of
+those comparisons, and not for all of them together, so a list of many very close numbers may be
+slow.
 
 A reading's first pass has no limit either, and works to 192 bits however many digits you ask for.
 That nearly always settles 20 digits, and always settles a tie or an exact answer of up to 18. It
@@ -154,6 +170,8 @@ that test. What's marked † relies on his result, and has `sinclair_is_right()`
   of the numbers. Equal numbers keep the order that you gave them in. A ranking is undecided only if
   `compare` says that of two of your numbers, at the same `max_work`. It makes at most n * log2(n)
   comparisons for n numbers, with the logarithm rounded up, and each may spend all of `max_work`.
+- **Part of a ranking's time.** It estimates each number once, and only calls `compare` for numbers
+  that agree to ten digits. That each estimate is narrow enough for this is checked on every call.
 - **No guessed digits.** A settled reading's `digits` and `power` are the exact value, rounded once
   in the way that you asked. Down is never above the number, and up is never below it. Two work
   limits never settle a reading differently, and a digit count is exact. Printing them as a decimal
@@ -170,12 +188,12 @@ that test. What's marked † relies on his result, and has `sinclair_is_right()`
 - **No arithmetic overflows, and no index is out of range,** apart from two counters that would have
   to reach 2^63.
 
-Nothing is proved about how long a call takes, or how much memory it needs. So a ranking can keep to
-its count of comparisons and still be slow, if its list has a number with very many primes.
+Nothing is proved about how long a call takes, or how much memory it needs.
 
 The rules are about calls that return. A few steps are checked on every call, and would panic rather
-than give a wrong answer: splitting a number that isn't prime, and finding a reading's roots and its
-power of ten. The proofs also rely on the claims of Stet's `big` package.
+than give a wrong answer: splitting a number that isn't prime, finding the roots for a reading or a
+ranking, finding a reading's power of ten, and fitting a ranking's estimates into a narrow range.
+The proofs also rely on the claims of Stet's `big` package.
 
 core/numbers.stet and core/decimals.stet have the arithmetic that the claims are written in, and
 proved.stet has the laws that join several calls.
@@ -191,8 +209,9 @@ proved.stet has the laws that join several calls.
   for everyday readings, that a higher limit keeps a reading settled, and that an answer which is
   two digits too long is refused and never undecided.
 - That a reading's divisions and its check of an answer's length don't multiply out a huge number.
-- That a ranking expands no number, and takes a few seconds at most for the 2,001 chances of 2,000
-  tosses. REVIEWS.md has lists of that length that take minutes.
+- That a ranking expands no number, doesn't panic, and keeps to the rule for its time under Limits.
+  slow/long_rankings.stet has the longest lists, and isn't run with the other tests.
+- That a ranking is settled at any `max_work` that's enough for a merge sort by `compare` alone.
 - Which `Problem` a refusal gives, and printing.
 - That a call's time grows about as the number of terms does, whatever their exponents.
 

@@ -1,4 +1,6 @@
 # Reviews
+Both bugs below have been fixed, and the owner has settled the questions about rankings. README.md
+has the rule for a ranking's time.
 
 ## 2027-01-07, at 9dfe6b9
 One bug, in a ranking's speed. No wrong answer and no panic.
