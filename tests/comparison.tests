@@ -55,6 +55,13 @@ test "many different roots don't make an easy comparison hard" {
   expect number.compare(from_int(1_000), max_work: 0) == :less
 }
 
+test "two roots of 1,000,000! that the first pass can't order are ordered at the default limit" {
+  huge = factorial(1_000_000)
+  (a, b) = (huge.root(100_000_000_000), huge.root(100_000_000_001))
+  expect a.compare(b, max_work: 0) == :undecided
+  expect a.compare(b) == :greater
+}
+
 // The answers in the next two tests are from logarithms worked out to 3,000 bits by mpmath.
 test "the best fractions for log2(3) fall on alternate sides of it" {
   expect from_int(2).pow(6724555128221608268, 4242721909926539673).compare(from_int(3)) == :less

@@ -22,6 +22,15 @@ test "a factorial that's undefined or too large is refused" {
   expect factorial(10, max_factors: 10).to_int() == 3_628_800
 }
 
+test "a factorial just past the default limit is given once that's raised" {
+  set_time_limit(120s)
+  n = 100_000_007
+  expect factorial(n) fails :too_many_factors(100_000_000)
+  huge = factorial(n, max_factors: n)
+  expect huge.trailing_zeros() == 25_000_000
+  expect "{huge.exponent_of(n)}" == "1"
+}
+
 test "binomials are those of Pascal's triangle" {
   var row: List<Nat> = [Nat.from_u64(1)]
   for n in 0..=70 {
@@ -76,6 +85,13 @@ test "a few things can be chosen from any number" {
   expect binomial(n, each(1, n - 1)).to_int() == n
   expect binomial(n, each(0, n)) == one()
   expect multinomial([1, n - 2, 1]) == from_int(n).mul(from_int(n - 1))
+}
+
+test "a multinomial's largest group doesn't count toward max_factors" {
+  sizes = [3, 1_000_000_000_000, 2]
+  expect "{multinomial(sizes, max_factors: 5).to_nat()}"
+    == "83333333334583333333340416666666685416666666689500000000010"
+  expect multinomial(sizes, max_factors: 4) fails :too_many_factors(4)
 }
 
 test "a count that's 0, undefined or too large is refused" {

@@ -43,6 +43,12 @@ test "fractions and roots have them too" (a: Pieces, b: Pieces) {
   expect x.gcd(y).mul(x.lcm(y)) == x.mul(y)
 }
 
+test "of two roots, each prime gets the lower or the higher exponent" {
+  (a, b) = (from_int(8).root(2), from_ratio(4, 3).root(3))
+  expect "{a.gcd(b)}" == "2^(2/3) * 3^(-1/3)"
+  expect "{a.lcm(b)}" == "2^(3/2)"
+}
+
 test "divisors are counted as they are one by one" {
   for n in 1..=400 {
     var count: u64 = 0
@@ -93,6 +99,13 @@ test "remainders follow the theorems of Wilson and Fermat" {
   prime = Int.max_value() - 24
   expect from_int(30).pow(prime - 1).remainder(prime) == 1
   expect one().remainder(1) == 0
+}
+
+test "the largest power of ten has trailing zeros, a remainder and a seventh root" {
+  number = from_int(10).pow(Int.max_value())
+  expect number.trailing_zeros(1_000) == 3_074_457_345_618_258_602
+  expect number.remainder(7) == 3
+  expect number.is_power(7) and not number.is_power(2)
 }
 
 test "these need a whole number, and an argument that makes sense" {

@@ -33,6 +33,12 @@ test "the limits are exact" {
   expect one().to_nat(max_bits: 0) fails :too_many_bits(0)
 }
 
+test "a numerator and a denominator may each have max_bits" {
+  expect "{from_ratio(255, 254).to_fraction(max_bits: 8)}" == "255/254"
+  expect from_ratio(256, 255).to_fraction(max_bits: 8) fails :too_many_bits(8)
+  expect from_ratio(255, 256).to_fraction(max_bits: 8) fails :too_many_bits(8)
+}
+
 test "an enormous number is refused before any work is done" {
   huge = from_int(Int.max_value() - 24).mul(from_int(6)).pow(Int.max_value())
   expect huge.to_nat() fails :too_many_bits(_)

@@ -17,6 +17,12 @@ test "an exponent can be looked up" {
   expect [1, 2, 3, 4, 7, 11].map(n => number.exponent_of(n).numerator) == [0, 3, 0, 0, 1, 0]
 }
 
+test "an exponent that's looked up may be a fraction, and only a prime has one" {
+  number = from_int(24).root(2).div(from_int(5))
+  expect [2, 3, 5].map(prime => "{number.exponent_of(prime)}") == ["3/2", "1/2", "-1"]
+  expect "{number.exponent_of(each(0, -2, 6))}" == "0"
+}
+
 test "the terms multiply back to the integer" (n: Int) {
   if n < 1 { return }
   var product = 1

@@ -72,6 +72,20 @@ test "small factors beside the largest exponents take no work" {
   expect rank(numbers, :largest_first, max_work: 0) == :settled([0, 1, 2, 3, 4])
 }
 
+test "two roots that take work to compare take none to rank" {
+  huge = factorial(1_000_000)
+  numbers = [huge.root(100_000_000_000), huge.root(100_000_000_001)]
+  expect rank(numbers, :smallest_first, max_work: 0) == :settled([1, 0])
+  expect rank(numbers, :largest_first, max_work: 0) == :settled([0, 1])
+}
+
+test "2^62 and its neighbors take no work" {
+  n = 1 << 62
+  numbers = [from_int(n + 1), from_int(n), from_int(n - 1), from_int(4).pow(31)]
+  expect rank(numbers, :smallest_first, max_work: 0) == :settled([2, 1, 3, 0])
+  expect rank(numbers, :largest_first, max_work: 0) == :settled([0, 1, 3, 2])
+}
+
 test "the chances of 2,000 tosses rise from both ends to the middle" {
   var rising = List<Size>(), falling: List<Size> = [1_000]
   for k in 0..1_000 {
