@@ -7,12 +7,6 @@ pub proof fn multiple_is_divisible(divisor: Int, times: Int) {
   claim divisor * times % divisor == 0 and divisor * times / divisor == times
 }
 
-// A divisor of a divisor is a divisor.
-pub proof fn divides_through(small: Int, middle: Int, large: Int) {
-  require small >= 1, middle >= 1, large >= 0, middle % small == 0, large % middle == 0
-  claim large % small == 0
-}
-
 // The least divisor of n from `from` on.
 spec fn least_divisor(n: Int, from: Int) -> Int {
   decreases n - from
@@ -50,21 +44,6 @@ pub proof fn unsifted_is_prime(n: Int, limit: Int) {
   claim is_prime(n)
 
   has_a_prime_factor(n)
-}
-
-pub proof fn divisor_has_no_more_primes(n: Int, divisor: Int, limit: Int) {
-  require n >= 1, divisor >= 1, n % divisor == 0, has_no_prime_up_to(n, limit)
-  claim has_no_prime_up_to(divisor, limit)
-}
-
-pub proof fn quotient_divides(n: Int, divisor: Int) {
-  require n >= 1, divisor >= 1, n % divisor == 0
-  claim n / divisor >= 1 and n % (n / divisor) == 0
-}
-
-pub proof fn prime_has_no_divisor(prime: Int, divisor: Int) {
-  require is_prime(prime), divisor >= 2
-  claim (prime % divisor == 0) == (divisor == prime)
 }
 
 pub proof fn times_dividing_is(rest: Int, divisor: Int, count: Int) {

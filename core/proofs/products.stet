@@ -2,10 +2,6 @@
 
 part of numbers
 
-pub proof fn product_with(factors: [Int], factor: Int) {
-  claim product_of(factors + [factor]) == product_of(factors) * factor
-}
-
 proof fn product_without(factors: [Int], at: Int) {
   require 0 <= at < factors.size
   claim product_of(factors) == product_of(factors.without(at)) * factors[at]

@@ -41,11 +41,6 @@ pub proof fn product_of_parts(terms: [Term], at: Int, scale: Int) {
   if at < terms.size { product_of_parts(terms[..terms.size - 1], at, scale) }
 }
 
-pub proof fn product_with_power(terms: [Term], prime: Prime, count: Positive) {
-  claim product(terms + [Term { prime, exponent: Exponent.from_int(count) }], 1)
-    == product(terms, 1) * prime.power(count)
-}
-
 // Adding two fractions' exponents multiplies the fractions.
 pub proof fn sums_make_product(whole: [Term], a: [Term], b: [Term]) {
   require is_canonical(whole), is_canonical(a), is_canonical(b)
