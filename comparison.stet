@@ -5,7 +5,8 @@ part of primepowers
 // One of `less`, `equal`, `greater` and `undecided`.
 pub type Comparison = order.Comparison
 
-// The default limit on the work of a comparison or a reading, which is about a second.
+// The default limit on the work of a comparison, a reading, or each comparison in a ranking. That
+// much takes about a second.
 pub const default_max_work = 1_000_000_000
 
 // Says whether this number is less than, equal to or greater than the other, or else that they
@@ -21,8 +22,8 @@ pub fn Factored.compare(self, other: Factored, max_work: Size = default_max_work
 
   // Past the first pass's two words, no precision is so fine that one product would use up
   // max_work.
-  claim before bound.Bound.times(_, _, rounding) {
-    spec words = rounding.bits / 64
+  claim before bound.Bound.times(_, _, cutoff) {
+    spec words = cutoff.bits / 64
     words <= 2 or words * words <= max_work
   }
 

@@ -34,7 +34,8 @@ pub fn Factored.to_nat(self, max_bits: Size = default_max_bits) -> Nat fails Pro
   expand.within(@terms, 1, max_bits) else fail :too_many_bits(max_bits)
 }
 
-// Returns a rational number as a fraction. It's refused if either half has more than max_bits bits.
+// Returns a rational number as a fraction. It's refused if its numerator or its denominator has
+// more than max_bits bits.
 pub fn Factored.to_fraction(self, max_bits: Size = default_max_bits) -> Fraction fails Problem {
   spec limit = Int(2).power(max_bits)
 

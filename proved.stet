@@ -74,14 +74,14 @@ pub proof fn gcd_is_the_greatest_common_divisor(a: Factored, b: Factored, d: Int
   }
 }
 
-// Nothing but 1 divides both halves of an expanded fraction.
+// Nothing but 1 divides both the numerator and the denominator of an expanded fraction.
 pub proof fn fractions_are_in_lowest_terms(number: Factored, max_bits: Size, d: Int) {
   require sinclair_is_right(), d >= 2
   claim if number.to_fraction(max_bits) returns fraction {
     fraction.numerator.value() % d != 0 or fraction.denominator.value() % d != 0
   }
 
-  terms.halves_share_no_divisor(number.terms, d)
+  terms.top_and_bottom_share_no_divisor(number.terms, d)
 }
 
 // Two work limits never settle a reading differently.

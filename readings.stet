@@ -9,9 +9,9 @@ part of primepowers
 pub const default_max_digits = 1_000_000
 
 // One of `nearest`, `down` and `up`. To nearest, an exact tie goes to the even last digit.
-pub type Rounding = span.Mode
+pub type Rounding = span.Rounding
 
-// A reading is undecided if it couldn't be settled within max_work.
+// The outcome of a reading or a ranking. It's undecided if it couldn't be settled within max_work.
 pub type Reading<T> = settled(T) | undecided
 
 // Prints as its answer does, or as "undecided".
@@ -62,13 +62,13 @@ pub fn Factored.to_scientific(
   // The finer passes are made by one call of `refine`, whose claims hold it to max_work.
   claim Reader.refine.calls.size <= 1
   claim before Reader.refine(_, _, limit) { limit == max_work }
-  claim before bound.Bound.times(_, _, kept) { reader.is_affordable(kept.bits, max_work) }
+  claim before bound.Bound.times(_, _, cutoff) { reader.is_affordable(cutoff.bits, max_work) }
 
   check_at_least("digits", digits, 1)
   if digits > max_digits { fail :too_many_digits(max_digits) }
   number = Reader.of(@terms)
   after_point = Integer.from_int(digits - 1)
-  request = Request { places: after_point.sub(number.power), mode: rounding, most_digits: digits }
+  request = Request { places: after_point.sub(number.power), rounding, most_digits: digits }
   answer = number.read(request, max_work) else return :undecided
   proof decimals.fitting_digits_are_scientific(
     @terms,
@@ -102,7 +102,7 @@ pub fn Factored.to_fixed(
   // The finer passes are made by one call of `refine`, whose claims hold it to max_work.
   claim Reader.refine.calls.size <= 1
   claim before Reader.refine(_, _, limit) { limit == max_work }
-  claim before bound.Bound.times(_, _, kept) { reader.is_affordable(kept.bits, max_work) }
+  claim before bound.Bound.times(_, _, cutoff) { reader.is_affordable(cutoff.bits, max_work) }
 
   check_at_least("places", places, 0)
   if places >= max_digits { fail :too_many_digits(max_digits) }
@@ -112,7 +112,7 @@ pub fn Factored.to_fixed(
     fail :too_many_digits(max_digits)
   }
 
-  request = Request { places: Integer.from_int(places), mode: rounding }
+  request = Request { places: Integer.from_int(places), rounding }
   answer = number.read(request, max_work) else return :undecided
   if span.is_longer(answer.digits, max_digits) { fail :too_many_digits(max_digits) }
   :settled(Fixed { digits: answer.digits, places })
@@ -128,14 +128,14 @@ pub fn Factored.digit_count(self, max_work: Size = default_max_work) -> Reading<
   // The finer passes are made by one call of `refine`, whose claims hold it to max_work.
   claim Reader.refine.calls.size <= 1
   claim before Reader.refine(_, _, limit) { limit == max_work }
-  claim before bound.Bound.times(_, _, kept) { reader.is_affordable(kept.bits, max_work) }
+  claim before bound.Bound.times(_, _, cutoff) { reader.is_affordable(cutoff.bits, max_work) }
 
   if not @is_whole() { fail :not_whole }
   number = Reader.of(@terms)
 
   // It has at least this many, and one more if anything is left when they're dropped.
   least = number.power.add_int(1)
-  request = Request { places: least.neg(), mode: :down }
+  request = Request { places: least.neg(), rounding: :down }
   left = (number.read(request, max_work) else return :undecided).digits
   if span.is_longer(left, 1) { panic("the power of ten is at most one too low") }
   proof decimals.places_can_be_added(@terms, -least.value(), 2, 1)

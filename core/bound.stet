@@ -12,10 +12,10 @@ pub fn Direction.opposite(self) -> Direction {
   if self == :down { :up } else { :down }
 }
 
-// Each product keeps this many of its leading bits.
-pub data Rounding { direction: Direction, bits: Size }
+// Each product keeps this many of its leading bits, and is rounded in this direction.
+pub data Cutoff { direction: Direction, bits: Size }
 
-pub fn Rounding.opposite(self) -> Rounding { Rounding { ..self, direction: @direction.opposite() } }
+pub fn Cutoff.opposite(self) -> Cutoff { Cutoff { ..self, direction: @direction.opposite() } }
 
 // The number mantissa * 2^shift. Even the shift can outgrow an Int.
 pub data Bound { mantissa: Nat, shift: Nat }
@@ -36,31 +36,31 @@ pub fn Bound.shl(self, places: Nat) -> Bound {
   Bound { mantissa: @mantissa, shift: @shift.add(places) }
 }
 
-pub fn Bound.times(self, other: Bound, rounding: Rounding) -> Bound {
-  claim rounding.direction.holds(result.value(), @value() * other.value())
+pub fn Bound.times(self, other: Bound, cutoff: Cutoff) -> Bound {
+  claim cutoff.direction.holds(result.value(), @value() * other.value())
 
   mantissa = @mantissa.mul(other.mantissa)
   shift = @shift.add(other.shift)
   proof power_of_sum(2, @shift.value(), other.shift.value())
-  excess = mantissa.bit_length() - rounding.bits
+  excess = mantissa.bit_length() - cutoff.bits
   if excess <= 0 { return Bound { mantissa, shift } }
 
   proof powers.same_as_big(2, excess)
-  proof cutting_brackets(mantissa.value(), shift.value(), excess)
+  proof cutting_gives_bounds(mantissa.value(), shift.value(), excess)
   kept = mantissa.shr(excess)
   Bound {
-    mantissa: if rounding.direction == :up { kept.add(Nat.from_u64(1)) } else { kept },
+    mantissa: if cutoff.direction == :up { kept.add(Nat.from_u64(1)) } else { kept },
     shift: shift.add(Nat.from_u64(u64(excess))),
   }
 }
 
-pub fn Bound.pow(self, exponent: Nat, rounding: Rounding) -> Bound {
-  claim rounding.direction.holds(result.value(), @value().power(exponent.value()))
+pub fn Bound.pow(self, exponent: Nat, cutoff: Cutoff) -> Bound {
+  claim cutoff.direction.holds(result.value(), @value().power(exponent.value()))
   claim if succeeds { Bound.times.calls.size <= 2 * exponent.bit_length() }
 
   var power = Bound.exactly(1)
   for bit in reverse 0..exponent.bit_length() {
-    invariant rounding.direction.holds(
+    invariant cutoff.direction.holds(
       power.value(),
       @value().power(exponent.value() / big.power(2, bit)),
     )
@@ -68,9 +68,9 @@ pub fn Bound.pow(self, exponent: Nat, rounding: Rounding) -> Bound {
     spec before = @value().power(exponent.value() / big.power(2, bit + 1))
     proof big.square_and_multiply(@value(), exponent.value(), bit)
     proof powers.same_as_big(@value(), exponent.value() / big.power(2, bit))
-    power = power.times(power, rounding)
-    proof products_hold(rounding.direction, power.value(), before * before, @value(), @value())
-    if exponent.has_bit(bit) { power = power.times(self, rounding) }
+    power = power.times(power, cutoff)
+    proof products_hold(cutoff.direction, power.value(), before * before, @value(), @value())
+    if exponent.has_bit(bit) { power = power.times(self, cutoff) }
   }
 
   power

@@ -5,8 +5,8 @@ fn expanded(bound: Bound) -> Nat {
 test "the two bounds on a power enclose it closely" (base: u32, exponent: u8) {
   exact = Nat.from_u64(base).pow(exponent)
   power = Nat.from_u64(exponent)
-  low = expanded(Bound.exactly(base).pow(power, Rounding { direction: :down, bits: 40 }))
-  high = expanded(Bound.exactly(base).pow(power, Rounding { direction: :up, bits: 40 }))
+  low = expanded(Bound.exactly(base).pow(power, Cutoff { direction: :down, bits: 40 }))
+  high = expanded(Bound.exactly(base).pow(power, Cutoff { direction: :up, bits: 40 }))
   expect low.compare(exact) <= 0 and exact.compare(high) <= 0
   expect high.compare(low.add(exact.shr(28))) <= 0
 }
@@ -18,7 +18,7 @@ test "bounds are ordered by their values" (a: u8, a_shift: u8, b: u8, b_shift: u
 }
 
 test "a bound far too large to expand can still be compared" {
-  huge = Bound.exactly(3).pow(Nat.from_u64(1).shl(200), Rounding { direction: :down, bits: 256 })
+  huge = Bound.exactly(3).pow(Nat.from_u64(1).shl(200), Cutoff { direction: :down, bits: 256 })
   expect Bound.exactly(1_000).is_below(huge) and not huge.is_below(Bound.exactly(1_000))
 }
 

@@ -2,7 +2,7 @@
 // meet are then ordered at once, however many terms they have.
 
 import big { Integer }
-import ./bound { Rounding }
+import ./bound { Cutoff }
 import ./decimals { is_bound }
 import ./estimate { Estimate, Radicals }
 import ./order { is_less, is_nearly_at_most }
@@ -29,8 +29,8 @@ pub fn Bracket.of(terms: [Term]) -> Bracket {
   claim result.terms == terms
 
   radicals = Radicals.of(terms)
-  low = radicals.estimate(Rounding { direction: :down, bits: estimate_bits })
-  high = radicals.estimate(Rounding { direction: :up, bits: estimate_bits })
+  low = radicals.estimate(Cutoff { direction: :down, bits: estimate_bits })
+  high = radicals.estimate(Cutoff { direction: :up, bits: estimate_bits })
   length = low.top.bit_length().to_integer().sub(low.bottom.bit_length().to_integer())
   shift = length.sub_int(61)
   units = whole_units(low, shift) else panic("the shift leaves 61 or 62 bits")

@@ -4,26 +4,31 @@
 import ./bound { Direction }
 import ./order { common_scale }
 import ./proofs/powers
-import ./span { Mode }
+import ./span { Rounding }
 import ./terms as lists { Term, product }
 
 part proofs/fractions, proofs/rounding
 
 // Whether the number times 10^places rounds to these digits.
-pub spec fn is_rounded(terms: [Term], places: Int, mode: Mode, digits: Int) -> Bool {
+pub spec fn is_rounded(terms: [Term], places: Int, rounding: Rounding, digits: Int) -> Bool {
   at = versus(terms, places, 2 * digits)
   below = versus(terms, places, 2 * digits - 1)
   above = versus(terms, places, 2 * digits + 1)
-  match mode {
+  match rounding {
     :down => at >= 0 and versus(terms, places, 2 * digits + 2) < 0
     :up => at <= 0 and versus(terms, places, 2 * digits - 2) > 0
     :nearest => if digits % 2 == 0 { below >= 0 and above <= 0 } else { below > 0 and above < 0 }
   }
 }
 
-pub spec fn rounds_to_at_least(terms: [Term], places: Int, mode: Mode, digits: Int) -> Bool {
+pub spec fn rounds_to_at_least(
+  terms: [Term],
+  places: Int,
+  rounding: Rounding,
+  digits: Int,
+) -> Bool {
   below = versus(terms, places, 2 * digits - 1)
-  match mode {
+  match rounding {
     :down => versus(terms, places, 2 * digits) >= 0
     :up => versus(terms, places, 2 * digits - 2) > 0
     :nearest => if digits % 2 == 0 { below >= 0 } else { below > 0 }
@@ -32,10 +37,16 @@ pub spec fn rounds_to_at_least(terms: [Term], places: Int, mode: Mode, digits: I
 
 // Whether these are the number's first `count` digits, rounded once. If that carries, they're 1 and
 // zeros, and the power is one more than the number's own.
-pub spec fn is_scientific(terms: [Term], count: Int, mode: Mode, digits: Int, power: Int) -> Bool {
-  is_plain = has_power(terms, power) and is_rounded(terms, count - 1 - power, mode, digits)
+pub spec fn is_scientific(
+  terms: [Term],
+  count: Int,
+  rounding: Rounding,
+  digits: Int,
+  power: Int,
+) -> Bool {
+  is_plain = has_power(terms, power) and is_rounded(terms, count - 1 - power, rounding, digits)
   is_carried = has_power(terms, power - 1)
-    and is_rounded(terms, count - power, mode, ten_to(count))
+    and is_rounded(terms, count - power, rounding, ten_to(count))
     and digits == ten_to(count - 1)
   ten_to(count - 1) <= digits < ten_to(count) and (is_plain or is_carried)
 }

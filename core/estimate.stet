@@ -1,7 +1,7 @@
 // Encloses a number between two fractions of bounds, without expanding it.
 
 import big { Integer, Nat }
-import ./bound { Bound, Direction, Quotient, Rounding, operations }
+import ./bound { Bound, Direction, Quotient, Cutoff, operations }
 import ./decimals { excess, is_bound, ten_to }
 import ./exponent { Exponent, Positive }
 import ./order { common_scale }
@@ -67,33 +67,33 @@ fn split_by_degree(side: [Term], scale: ProofOnly<Scale>) -> List<Radical> {
   radicals
 }
 
-// A fraction that's on the side of a number that its rounding says.
-pub data Estimate { top: Bound, bottom: Bound, rounding: Rounding }
+// A fraction that's on the side of a number that its cutoff says.
+pub data Estimate { top: Bound, bottom: Bound, cutoff: Cutoff }
 
-pub fn Radicals.estimate(self, rounding: Rounding) -> Estimate {
-  claim result.rounding == rounding and result.bounds(@terms, 0)
-  claim if succeeds { 50 * operations() <= @work(rounding.bits) }
-  claim before Bound.times(_, _, kept) { kept.bits == rounding.bits }
+pub fn Radicals.estimate(self, cutoff: Cutoff) -> Estimate {
+  claim result.cutoff == cutoff and result.bounds(@terms, 0)
+  claim if succeeds { 50 * operations() <= @work(cutoff.bits) }
+  claim before Bound.times(_, _, used) { used.bits == cutoff.bits }
 
   scale: ProofOnly<Scale> = proof_only(Scale { value: common_scale(@terms, []) })
-  top = enclose(@top, rounding, scale)
-  bottom = enclose(@bottom, rounding.opposite(), scale)
-  proof halves_make_a_bound(
+  top = enclose(@top, cutoff, scale)
+  bottom = enclose(@bottom, cutoff.opposite(), scale)
+  proof top_and_bottom_make_a_bound(
     @terms,
-    rounding.direction,
+    cutoff.direction,
     top.value(),
     bottom.value(),
     value_of(@top, scale.value),
     value_of(@bottom, scale.value),
-    Int(2).power(@top.size * rounding.bits),
-    Int(2).power(@bottom.size * rounding.bits),
+    Int(2).power(@top.size * cutoff.bits),
+    Int(2).power(@bottom.size * cutoff.bits),
   )
 
-  // Each root comes multiplied by 2^bits, which the other half of the fraction has to match.
+  // Each root comes multiplied by 2^bits, which the other side of the fraction has to match.
   Estimate {
-    top: top.shl(extra_bits(@bottom, rounding.bits)),
-    bottom: bottom.shl(extra_bits(@top, rounding.bits)),
-    rounding,
+    top: top.shl(extra_bits(@bottom, cutoff.bits)),
+    bottom: bottom.shl(extra_bits(@top, cutoff.bits)),
+    cutoff,
   }
 }
 
@@ -102,30 +102,30 @@ fn extra_bits(radicals: [Radical], bits: Size) -> Nat {
 }
 
 // Bounds the product of the radicals, times 2^bits for each.
-fn enclose(radicals: [Radical], rounding: Rounding, scale: ProofOnly<Scale>) -> Bound {
+fn enclose(radicals: [Radical], cutoff: Cutoff, scale: ProofOnly<Scale>) -> Bound {
   proved require scale.value >= 1, are_radicals(radicals, scale.value)
   spec n = scale.value
-  spec direction = rounding.direction
+  spec direction = cutoff.direction
 
   claim direction.holds(
     result.value().power(n),
-    value_of(radicals, n) * extra_factor(radicals.size, rounding.bits, n),
+    value_of(radicals, n) * extra_factor(radicals.size, cutoff.bits, n),
   )
-  claim if succeeds { 50 * operations() <= work_of(radicals, rounding.bits) }
+  claim if succeeds { 50 * operations() <= work_of(radicals, cutoff.bits) }
 
   var total = Bound.exactly(1)
   proof powers.of_one(n)
   for at, radical in radicals {
     invariant direction.holds(
       total.value().power(n),
-      value_of(radicals[..at], n) * extra_factor(at, rounding.bits, n),
+      value_of(radicals[..at], n) * extra_factor(at, cutoff.bits, n),
     )
-    invariant 50 * operations() <= work_of(radicals[..at], rounding.bits)
+    invariant 50 * operations() <= work_of(radicals[..at], cutoff.bits)
 
-    radicand = order.enclose(radical.terms, 0, rounding)
-    factor = root.scaled_root(radicand, radical.degree, rounding)
+    radicand = order.enclose(radical.terms, 0, cutoff)
+    factor = root.scaled_root(radicand, radical.degree, cutoff)
     spec before = total.value()
-    total = total.times(factor, rounding)
+    total = total.times(factor, cutoff)
     spec exact = product(radical.terms, 1)
     proof whole_terms_need_no_rounding(radical.terms, direction)
     proof root_holds_at_scale(
@@ -134,7 +134,7 @@ fn enclose(radicals: [Radical], rounding: Rounding, scale: ProofOnly<Scale>) -> 
       radicand.value(),
       exact,
       radical.degree,
-      rounding.bits,
+      cutoff.bits,
       n,
     )
     proof one_more_root(
@@ -145,7 +145,7 @@ fn enclose(radicals: [Radical], rounding: Rounding, scale: ProofOnly<Scale>) -> 
       value_of(radicals[..at], n),
       exact.power(n / radical.degree),
       at,
-      rounding.bits,
+      cutoff.bits,
       n,
     )
   }
@@ -188,27 +188,27 @@ pub fn work_for_products(count: Int, bits: Size) -> Int {
 pub fn Estimate.shifted(self, places: Integer) -> Estimate {
   claim result.is_shifted(self, places.value())
   claim if succeeds { operations() <= 2 * places.magnitude.bit_length() + 1 }
-  claim before Bound.times(_, _, kept) { kept.bits == @rounding.bits }
+  claim before Bound.times(_, _, used) { used.bits == @cutoff.bits }
 
   if places.negative {
-    Estimate { ..self, bottom: times_ten_to(@bottom, places.magnitude, @rounding.opposite()) }
+    Estimate { ..self, bottom: times_ten_to(@bottom, places.magnitude, @cutoff.opposite()) }
   } else {
-    Estimate { ..self, top: times_ten_to(@top, places.magnitude, @rounding) }
+    Estimate { ..self, top: times_ten_to(@top, places.magnitude, @cutoff) }
   }
 }
 
-fn times_ten_to(factor: Bound, power: Nat, rounding: Rounding) -> Bound {
-  claim rounding.direction.holds(result.value(), factor.value() * ten_to(power.value()))
+fn times_ten_to(factor: Bound, power: Nat, cutoff: Cutoff) -> Bound {
+  claim cutoff.direction.holds(result.value(), factor.value() * ten_to(power.value()))
 
-  tens = Bound.exactly(10).pow(power, rounding)
-  factor.times(tens, rounding)
+  tens = Bound.exactly(10).pow(power, cutoff)
+  factor.times(tens, cutoff)
 }
 
-// Divides twice the fraction out. Returns none if that's far longer than the estimate's precision.
+// Returns the fraction in units of 1/2, or none if that's far longer than the estimate's precision.
 pub fn Estimate.halves(self) -> Quotient? {
   claim if result is some(halves) { halves.is_of(2 * @top.value(), @bottom.value()) }
 
-  @top.shl(Nat.from_u64(1)).divided_by(@bottom, @rounding.bits)
+  @top.shl(Nat.from_u64(1)).divided_by(@bottom, @cutoff.bits)
 }
 
 // log10(2) * 2^128
@@ -217,7 +217,7 @@ const log_of_2: i128 = 102_435_199_438_739_363_750_012_109_250_103_232_700
 // Returns the highest power of ten that the fraction surely reaches, if it's a lower bound. That's
 // the power of the number's first digit, or one less if the number is barely over it.
 pub fn Estimate.power_reached(self, terms: ProofOnly<List<Term>>) -> Integer {
-  proved require @rounding.direction == :down, @bounds(terms, 0)
+  proved require @cutoff.direction == :down, @bounds(terms, 0)
   claim decimals.versus(terms, -result.value(), 2) >= 0
 
   bits = @top.bit_length().to_integer().sub(@bottom.bit_length().to_integer())
@@ -247,15 +247,14 @@ pub fn Estimate.power_reached(self, terms: ProofOnly<List<Term>>) -> Integer {
 pub spec fn Estimate.bounds(self, terms: [Term], places: Int) -> Bool {
   is_bound(
     terms,
-    @rounding.direction,
+    @cutoff.direction,
     @top.value() * ten_to(-places),
     @bottom.value() * ten_to(places),
   )
 }
 
 pub spec fn Estimate.is_shifted(self, before: Estimate, places: Int) -> Bool {
-  @rounding == before.rounding
-    and @rounding.direction.holds(@top.value(), before.top.value() * ten_to(places))
-    and @rounding.direction.opposite()
-      .holds(@bottom.value(), before.bottom.value() * ten_to(-places))
+  @cutoff == before.cutoff
+    and @cutoff.direction.holds(@top.value(), before.top.value() * ten_to(places))
+    and @cutoff.direction.opposite().holds(@bottom.value(), before.bottom.value() * ten_to(-places))
 }

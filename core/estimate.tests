@@ -5,7 +5,7 @@ fn term(prime: Int, top: Int, bottom: Positive = 1) -> Term {
 }
 
 fn estimate_of(terms: [Term], direction: Direction) -> Estimate {
-  Radicals.of(terms).estimate(Rounding { direction, bits: 192 })
+  Radicals.of(terms).estimate(Cutoff { direction, bits: 192 })
 }
 
 // 2^(1/2) * 3^(-2/3) * 5^(3/2) * 7 is about 53.2092586.

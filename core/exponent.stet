@@ -98,7 +98,7 @@ pub spec fn Exponent.equals(self, top: Int, bottom: Int) -> Bool {
   @numerator * bottom == top * @denominator
 }
 
-// Whether both halves of top/bottom, in lowest terms, are below 2^63 in size.
+// Whether top and bottom, once the fraction is in lowest terms, are both below 2^63 in size.
 pub spec fn fits(top: Int, bottom: Int) -> Bool {
   divisor = common_divisor(magnitude(top), bottom)
   divisor >= 1 and magnitude(top / divisor) < 1 << 63 and bottom / divisor < 1 << 63

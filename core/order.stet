@@ -5,7 +5,7 @@
 // bound is below the other's lower bound. No other evidence counts, so it never guesses.
 
 import big { Nat }
-import ./bound { Bound, Direction, Rounding }
+import ./bound { Bound, Direction, Cutoff }
 import ./exponent { Exponent }
 import ./numbers
 import ./proofs/powers
@@ -160,8 +160,8 @@ fn is_surely_less(a: [Term], b: [Term], precision: Precision) -> Bool {
       <= most_multiplications(a, precision.places) + most_multiplications(b, precision.places)
   }
 
-  high = enclose(a, precision.places, Rounding { direction: :up, bits: precision.bits })
-  low = enclose(b, precision.places, Rounding { direction: :down, bits: precision.bits })
+  high = enclose(a, precision.places, Cutoff { direction: :up, bits: precision.bits })
+  low = enclose(b, precision.places, Cutoff { direction: :down, bits: precision.bits })
   high.is_below(low)
 }
 
@@ -169,10 +169,10 @@ fn has_roots(side: [Term]) -> Bool { side.any(term => not term.exponent.is_integ
 
 // Bounds a side raised to the power 2^places. Most primes of a count share a few exponents, so each
 // run of primes with the same one is multiplied first, and raised to its power just once.
-pub fn enclose(side: [Term], places: Size, rounding: Rounding) -> Bound {
+pub fn enclose(side: [Term], places: Size, cutoff: Cutoff) -> Bound {
   proved require has_no_negatives(side)
   spec unit = Int(2).power(places)
-  spec direction = rounding.direction
+  spec direction = cutoff.direction
 
   claim direction.holds(result.value(), rounded_product(side, unit, direction))
   claim if succeeds { Bound.times.calls.size <= most_multiplications(side, places) }
@@ -185,9 +185,9 @@ pub fn enclose(side: [Term], places: Size, rounding: Rounding) -> Bound {
     decreases side.size - start
 
     end = end_of_run(side, start)
-    exponent = round_exponent(side[start].exponent, places, rounding.direction)
-    base = multiply_primes(side[start..end], rounding)
-    power = base.pow(exponent, rounding)
+    exponent = round_exponent(side[start].exponent, places, cutoff.direction)
+    base = multiply_primes(side[start..end], cutoff)
+    power = base.pow(exponent, cutoff)
     spec exact = prime_product(side[start..end])
     proof bound.powers_hold(direction, base.value(), exact, exponent.value())
     proof bound.products_hold(
@@ -200,7 +200,7 @@ pub fn enclose(side: [Term], places: Size, rounding: Rounding) -> Bound {
     proof run_is_one_power(side, start, end, unit, direction)
     proof run_adds_steps(side, start, end, places)
     proof rounded_exponent_is_short(exponent, side[start].exponent, places, direction)
-    total = total.times(power, rounding)
+    total = total.times(power, cutoff)
     start = end
   }
 
@@ -218,13 +218,13 @@ fn end_of_run(side: [Term], start: Size) -> Size {
 }
 
 // Bounds the product of the primes alone. As many as fit are first multiplied in one word.
-fn multiply_primes(run: [Term], rounding: Rounding) -> Bound {
-  claim rounding.direction.holds(result.value(), prime_product(run))
+fn multiply_primes(run: [Term], cutoff: Cutoff) -> Bound {
+  claim cutoff.direction.holds(result.value(), prime_product(run))
   claim if succeeds { Bound.times.calls.size <= max(run.size, 1) }
 
   var total = Bound.exactly(1), word: u64 = 1
   for at, term in run {
-    invariant rounding.direction.holds(total.value() * word, prime_product(run[..at]))
+    invariant cutoff.direction.holds(total.value() * word, prime_product(run[..at]))
     invariant if at == 0 {
       word == 1 and Bound.times.calls.size == 0
     } else {
@@ -233,7 +233,7 @@ fn multiply_primes(run: [Term], rounding: Rounding) -> Bound {
 
     // The next prime scales the estimate and the exact product alike.
     proof bound.products_hold(
-      rounding.direction,
+      cutoff.direction,
       total.value() * word,
       prime_product(run[..at]),
       term.prime,
@@ -242,12 +242,12 @@ fn multiply_primes(run: [Term], rounding: Rounding) -> Bound {
     if word.checked_mul(u64(term.prime)) is some(fuller) {
       word = fuller
     } else {
-      total = total.times(Bound.exactly(word), rounding)
+      total = total.times(Bound.exactly(word), cutoff)
       word = u64(term.prime)
     }
   }
 
-  total.times(Bound.exactly(word), rounding)
+  total.times(Bound.exactly(word), cutoff)
 }
 
 // Returns exponent * 2^places, rounded to an integer.

@@ -4,10 +4,10 @@
 // the same digits. No other evidence counts, so it never guesses.
 
 import big { Integer, Nat }
-import ./bound { Bound, Quotient, Rounding, operations }
+import ./bound { Bound, Quotient, Cutoff, operations }
 import ./decimals { halves_in, is_rounded, rounds_to_at_least, ten_to, versus }
 import ./estimate { Estimate, Radicals, product_work, work_for_products }
-import ./span { Mode, Span }
+import ./span { Rounding, Span }
 import ./terms as lists { Term, is_canonical }
 
 // The precision of the first round, which doesn't count toward the work limit. An exponent of up to
@@ -32,7 +32,7 @@ pub type DigitCount = Size where it >= 1
 
 // Asks for the digits of the number times 10^places, which may be negative. If there would be more
 // than `most_digits`, it gets fewer places.
-pub data Request { places: Integer, mode: Mode, most_digits: DigitCount? = none }
+pub data Request { places: Integer, rounding: Rounding, most_digits: DigitCount? = none }
 
 // The number digits / 10^places.
 pub data Answer { digits: Nat, places: Integer }
@@ -40,7 +40,7 @@ pub data Answer { digits: Nat, places: Integer }
 pub fn Reader.of(terms: [Term]) -> Reader {
   proved require is_canonical(terms)
   claim result.terms() == terms
-  claim before Bound.times(_, _, kept) { kept.bits == first_bits }
+  claim before Bound.times(_, _, cutoff) { cutoff.bits == first_bits }
 
   radicals = Radicals.of(terms)
   rough = enclose(radicals, first_bits)
@@ -51,7 +51,7 @@ pub fn Reader.of(terms: [Term]) -> Reader {
 // Returns none if that can't be settled within max_work.
 pub fn Reader.read(self, request: Request, max_work: Size) -> Answer? {
   claim if result is some(answer) { answer.is_right(@terms(), request) }
-  claim before Bound.times(_, _, kept) { is_affordable(kept.bits, max_work) }
+  claim before Bound.times(_, _, cutoff) { is_affordable(cutoff.bits, max_work) }
 
   @try_round(@rough, request) else @refine(request, max_work)
 }
@@ -63,7 +63,7 @@ pub fn Reader.refine(self, request: Request, max_work: Size) -> Answer? {
 
   // This counts the products and quotients that are really made, whatever `work_for` estimates.
   claim if succeeds { 50 * operations() <= max_work }
-  claim before Bound.times(_, _, kept) { is_affordable(kept.bits, max_work) }
+  claim before Bound.times(_, _, cutoff) { is_affordable(cutoff.bits, max_work) }
 
   length = @power.add(request.places).add_int(2)
   digits = if length.negative { 0 } else { try length.to_int() }
@@ -85,14 +85,14 @@ fn enclose(radicals: Radicals, bits: Size) -> Enclosure {
   claim if succeeds { 50 * operations() <= 2 * radicals.work(bits) }
 
   Enclosure {
-    low: radicals.estimate(Rounding { direction: :down, bits }),
-    high: radicals.estimate(Rounding { direction: :up, bits }),
+    low: radicals.estimate(Cutoff { direction: :down, bits }),
+    high: radicals.estimate(Cutoff { direction: :up, bits }),
   }
 }
 
 // Returns none if the enclosure is too wide to say.
 fn Reader.try_round(self, enclosure: Enclosure, request: Request) -> Answer? {
-  proved require enclosure.holds(@terms(), enclosure.low.rounding.bits)
+  proved require enclosure.holds(@terms(), enclosure.low.cutoff.bits)
   claim if result is some(answer) { answer.is_right(@terms(), request) }
   claim if succeeds {
     operations() <= 2 * (2 * request.places.magnitude.bit_length() + 2)
@@ -108,14 +108,14 @@ fn Reader.try_round(self, enclosure: Enclosure, request: Request) -> Answer? {
   }
 
   if request.most_digits is some(count) {
-    found = found.shortened(request.mode, count, @radicals.terms)
+    found = found.shortened(request.rounding, count, @radicals.terms)
   }
 
-  digits = try found.rounded(request.mode)
+  digits = try found.rounded(request.rounding)
   proof span.marks_give_digits(
     @terms(),
     found.places.value(),
-    request.mode,
+    request.rounding,
     found.low.value(),
     found.high.value(),
     digits.value(),
@@ -127,7 +127,7 @@ fn halves_at(side: Estimate, places: Integer, terms: ProofOnly<List<Term>>) -> Q
   proved require side.bounds(terms, 0)
   claim if result is some(halves) {
     spec mark = 2 * halves.whole.value() + if halves.is_exact { 0 } else { 1 }
-    if side.rounding.direction == :down {
+    if side.cutoff.direction == :down {
       decimals.reaches(terms, places.value(), mark)
     } else {
       not decimals.reaches(terms, places.value(), mark + 1)
@@ -142,7 +142,7 @@ fn halves_at(side: Estimate, places: Integer, terms: ProofOnly<List<Term>>) -> Q
   proof decimals.bound_gives_mark(
     terms,
     places.value(),
-    side.rounding.direction,
+    side.cutoff.direction,
     shifted.top.value(),
     shifted.bottom.value(),
     halves.whole.value(),
@@ -167,19 +167,19 @@ fn Reader.work_for(self, request: Request, bits: Size) -> Int {
 pub spec fn Reader.terms(self) -> [Term] { @radicals.terms }
 
 spec fn Enclosure.holds(self, terms: [Term], bits: Size) -> Bool {
-  @low.rounding == Rounding { direction: :down, bits }
+  @low.cutoff == Cutoff { direction: :down, bits }
     and @low.bounds(terms, 0)
-    and @high.rounding == Rounding { direction: :up, bits }
+    and @high.cutoff == Cutoff { direction: :up, bits }
     and @high.bounds(terms, 0)
 }
 
 pub spec fn Answer.is_right(self, terms: [Term], request: Request) -> Bool {
   places = @places.value()
-  is_rounded(terms, places, request.mode, @digits.value()) and match request.most_digits {
+  is_rounded(terms, places, request.rounding, @digits.value()) and match request.most_digits {
     none => places == request.places.value()
     some(count) => @digits.value() < ten_to(count)
       and (places == request.places.value()
-        or rounds_to_at_least(terms, places + 1, request.mode, ten_to(count)))
+        or rounds_to_at_least(terms, places + 1, request.rounding, ten_to(count)))
   }
 }
 

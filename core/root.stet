@@ -2,7 +2,7 @@
 // been raised to its power again and found on the right side.
 
 import big { Integer, Nat }
-import ./bound { Bound, Rounding, operations }
+import ./bound { Bound, Cutoff, operations }
 import ./exponent { Positive }
 import ./proofs/powers
 
@@ -15,22 +15,22 @@ const margin = 1 << 10
 const ln_2 = 3_196_577_161_300_663_914
 
 // Bounds the root times 2^bits, since a Bound is an integer. The radicand has to be 1 or more.
-pub fn scaled_root(radicand: Bound, degree: Positive, rounding: Rounding) -> Bound {
-  claim rounding.direction.holds(
+pub fn scaled_root(radicand: Bound, degree: Positive, cutoff: Cutoff) -> Bound {
+  claim cutoff.direction.holds(
     result.value().power(degree),
-    radicand.value() * Int(2).power(degree * rounding.bits),
+    radicand.value() * Int(2).power(degree * cutoff.bits),
   )
-  claim if succeeds { operations() <= products_for(degree, rounding.bits) }
+  claim if succeeds { operations() <= products_for(degree, cutoff.bits) }
 
   exponent = Nat.from_u64(u64(degree))
-  scaled = radicand.shl(exponent.mul(Nat.from_u64(u64(rounding.bits))))
+  scaled = radicand.shl(exponent.mul(Nat.from_u64(u64(cutoff.bits))))
   if degree == 1 { return scaled }
 
-  estimate = estimate_root(scaled, degree, rounding.bits)
-  root = moved(estimate, Integer.from_int(if rounding.direction == :up { margin } else { -margin }))
+  estimate = estimate_root(scaled, degree, cutoff.bits)
+  root = moved(estimate, Integer.from_int(if cutoff.direction == :up { margin } else { -margin }))
   proof powers.length_is_width(exponent, degree)
-  power = root.pow(exponent, rounding.opposite())
-  is_wrong = if rounding.direction == :up { power.is_below(scaled) } else { scaled.is_below(power) }
+  power = root.pow(exponent, cutoff.opposite())
+  is_wrong = if cutoff.direction == :up { power.is_below(scaled) } else { scaled.is_below(power) }
   if is_wrong { panic("Newton's method converges") }
   root
 }
@@ -67,10 +67,10 @@ fn estimate_root(radicand: Bound, degree: Positive, bits: Size) -> Bound {
 fn newton_step(root: Bound, radicand: Bound, degree: Positive, bits: Size) -> Integer {
   claim if succeeds { operations() <= 2 * degree.bit_width() + 2 }
 
-  rounding = Rounding { direction: :down, bits }
+  cutoff = Cutoff { direction: :down, bits }
   exponent = Nat.from_u64(u64(degree))
   proof powers.length_is_width(exponent, degree)
-  power = root.pow(exponent, rounding)
+  power = root.pow(exponent, cutoff)
   mantissa = root.mantissa.to_integer()
 
   // The usual step takes ln(ratio) to be ratio - 1. With a large degree the ratio starts out far
@@ -80,7 +80,7 @@ fn newton_step(root: Bound, radicand: Bound, degree: Positive, bits: Size) -> In
     return divide(mantissa.mul(gap).mul_int(ln_2).shr(62), degree)
   }
 
-  product = radicand.times(Bound { mantissa: root.mantissa, shift: Nat.zero() }, rounding)
+  product = radicand.times(Bound { mantissa: root.mantissa, shift: Nat.zero() }, cutoff)
   stretched = product.divided_by(power, bits) else panic("the ratio is below 4")
   divide(stretched.whole.to_integer().sub(mantissa), degree)
 }

@@ -2,8 +2,8 @@ type Degree = Int where 1 <= it <= 40
 
 fn enclosed(radicand: Bound, degree: Positive, bits: Size) -> (Bound, Bound) {
   (
-    scaled_root(radicand, degree, Rounding { direction: :down, bits }),
-    scaled_root(radicand, degree, Rounding { direction: :up, bits }),
+    scaled_root(radicand, degree, Cutoff { direction: :down, bits }),
+    scaled_root(radicand, degree, Cutoff { direction: :up, bits }),
   )
 }
 

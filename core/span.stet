@@ -8,7 +8,8 @@ import ./terms as lists { Term, are_integers, is_canonical, product }
 
 part proofs/span
 
-pub type Mode = nearest | down | up
+// How a reading's last digit is chosen. Callers have this type by the same name.
+pub type Rounding = nearest | down | up
 
 // The lowest and the highest mark that a number times 10^places may have. Marks count quarters. An
 // even one is exactly a whole or a half, and an odd one is anywhere between its neighbors, which is
@@ -35,13 +36,18 @@ pub fn Span.on_halves(take self) -> Span {
 }
 
 // Drops places until the lowest digits that it could round to are no more than `count`.
-pub fn Span.shortened(take self, mode: Mode, count: Size, terms: ProofOnly<List<Term>>) -> Span {
+pub fn Span.shortened(
+  take self,
+  rounding: Rounding,
+  count: Size,
+  terms: ProofOnly<List<Term>>,
+) -> Span {
   proved require count >= 1, @holds(terms)
-  claim result.holds(terms) and result.is_shortened(terms, old @places.value(), mode, count)
-  claim result.low.value() < least_mark(mode, ten_to(count))
+  claim result.holds(terms) and result.is_shortened(terms, old @places.value(), rounding, count)
+  claim result.low.value() < least_mark(rounding, ten_to(count))
 
   var span = self
-  while is_longer(round(span.low, mode), count) {
+  while is_longer(round(span.low, rounding), count) {
     decreases span.low.value()
 
     proof tenth_keeps_marks(terms, span.places.value(), span.low.value())
@@ -60,20 +66,22 @@ fn tenth(mark: Nat) -> Nat {
 }
 
 // Returns the digits, or none if the two ends round differently.
-pub fn Span.rounded(self, mode: Mode) -> Nat? {
+pub fn Span.rounded(self, rounding: Rounding) -> Nat? {
   claim if result is some(digits) {
-    least_mark(mode, digits.value()) <= @low.value()
-      and @high.value() < least_mark(mode, digits.value() + 1)
+    least_mark(rounding, digits.value()) <= @low.value()
+      and @high.value() < least_mark(rounding, digits.value() + 1)
   }
 
-  digits = round(@low, mode)
-  if digits.compare(round(@high, mode)) == 0 { digits } else { none }
+  digits = round(@low, rounding)
+  if digits.compare(round(@high, rounding)) == 0 { digits } else { none }
 }
 
-fn round(mark: Nat, mode: Mode) -> Nat {
-  claim least_mark(mode, result.value()) <= mark.value() < least_mark(mode, result.value() + 1)
+fn round(mark: Nat, rounding: Rounding) -> Nat {
+  claim least_mark(rounding, result.value())
+    <= mark.value()
+    < least_mark(rounding, result.value() + 1)
 
-  push: u64 = match mode {
+  push: u64 = match rounding {
     :down => 0
     :up => 3
     :nearest => if mark.shr(2).is_odd() { 2 } else { 1 }
@@ -134,6 +142,13 @@ pub spec fn Span.is_on_halves_of(self, wider: Span) -> Bool {
 }
 
 // Whether this has its first places, or else one more place would give too many digits.
-pub spec fn Span.is_shortened(self, terms: [Term], first: Int, mode: Mode, count: Int) -> Bool {
-  @places.value() == first or rounds_to_at_least(terms, @places.value() + 1, mode, ten_to(count))
+pub spec fn Span.is_shortened(
+  self,
+  terms: [Term],
+  first: Int,
+  rounding: Rounding,
+  count: Int,
+) -> Bool {
+  @places.value() == first
+    or rounds_to_at_least(terms, @places.value() + 1, rounding, ten_to(count))
 }

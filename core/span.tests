@@ -4,16 +4,16 @@ fn span_of(low: u64, high: u64) -> Span {
   Span { places: Integer.from_int(0), low: Nat.from_u64(low), high: Nat.from_u64(high) }
 }
 
-fn rounded_marks(mode: Mode) -> Text {
+fn rounded_marks(rounding: Rounding) -> Text {
   var text = ""
   for mark in 0..=12 {
-    text.add("{span_of(u64(mark), u64(mark)).rounded(mode) else panic("it has one mark")}")
+    text.add("{span_of(u64(mark), u64(mark)).rounded(rounding) else panic("it has one mark")}")
   }
 
   text
 }
 
-test "each mark from 0 to 3 rounds as its mode says, and a tie goes to the even digit" {
+test "each mark from 0 to 3 is rounded in the way that was asked, and a tie goes to the even digit" {
   expect rounded_marks(:down) == "0000111122223"
   expect rounded_marks(:up) == "0111122223333"
   expect rounded_marks(:nearest) == "0001112222233"
@@ -21,8 +21,8 @@ test "each mark from 0 to 3 rounds as its mode says, and a tie goes to the even 
 
 test "a span is settled only if it's all on one side of where rounding changes" {
   expect span_of(3, 5).rounded(:nearest) == Nat.from_u64(1)
-  expect span_of(3, 5).rounded(each(Mode.down, Mode.up)) is none
-  expect span_of(3, 5).on_halves().rounded(each(Mode.all)) == Nat.from_u64(1)
+  expect span_of(3, 5).rounded(each(Rounding.down, Rounding.up)) is none
+  expect span_of(3, 5).on_halves().rounded(each(Rounding.all)) == Nat.from_u64(1)
 }
 
 test "a carry drops a place, and rounds just once" {

@@ -49,13 +49,13 @@ test "a tie goes to the even digit, and takes no work" {
 test "any exact answer or tie of up to 18 digits takes no work" (
   n: u64,
   shift: u8,
-  mode: Rounding,
+  rounding: Rounding,
 ) {
   halves = 1 + Int(n % 1_999_999_999_999_999_998)
   places = Int(shift % 18)
   number = from_ratio(halves, 2).div(from_int(10).pow(places))
-  digits = Model.of(number).shifted(places).rounded(mode)
-  expect number.to_fixed(places, mode, max_work: 0) == :settled(Fixed { digits, places })
+  digits = Model.of(number).shifted(places).rounded(rounding)
+  expect number.to_fixed(places, rounding, max_work: 0) == :settled(Fixed { digits, places })
 }
 
 test "a long tie is settled, given enough work" {

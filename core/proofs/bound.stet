@@ -6,7 +6,7 @@ pub proof fn products_hold(direction: Direction, a: Int, exact_a: Int, b: Int, e
 }
 
 // Cutting off a mantissa's low bits rounds down, and then adding 1 rounds up.
-proof fn cutting_brackets(mantissa: Int, shift: Int, excess: Int) {
+proof fn cutting_gives_bounds(mantissa: Int, shift: Int, excess: Int) {
   require mantissa >= 0, shift >= 0, excess >= 0
 
   spec kept = mantissa / Int(2).power(excess)

@@ -3,7 +3,7 @@
 part of bracket
 
 proof fn rounding_outward_keeps_bound(terms: [Term], estimate: Estimate, units: Int, shift: Int) {
-  spec direction = estimate.rounding.direction
+  spec direction = estimate.cutoff.direction
   spec (top, bottom) = (estimate.top.value(), estimate.bottom.value())
 
   require estimate.bounds(terms, 0), units >= 1, bottom >= 1

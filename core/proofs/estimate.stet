@@ -110,8 +110,8 @@ proof fn one_more_root(
   )
 }
 
-// Both halves of an estimate have the same extra factor, which cancels.
-proof fn halves_make_a_bound(
+// An estimate's top and bottom have the same extra factor, which cancels.
+proof fn top_and_bottom_make_a_bound(
   terms: [Term],
   direction: Direction,
   top: Int,
@@ -146,7 +146,7 @@ pub proof fn shifting_keeps_bound(terms: [Term], before: Estimate, after: Estima
   require before.bounds(terms, 0), after.is_shifted(before, places)
   claim after.bounds(terms, places)
 
-  spec direction = before.rounding.direction
+  spec direction = before.cutoff.direction
   spec (up, down) = (ten_to(places), ten_to(-places))
   decimals.bound_can_be_scaled(
     terms,

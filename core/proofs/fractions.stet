@@ -30,7 +30,7 @@ proof fn order_is_transitive(top: Int, bottom: Int, a: Int, b: Int, c: Int, d: I
   claim if top * d >= c * bottom and a * d < c * b { top * b > a * bottom }
 }
 
-// A bound still holds when both halves are multiplied by a factor, and then rounded outward.
+// A bound still holds when its top and bottom are multiplied by a factor, and then rounded outward.
 pub proof fn bound_can_be_scaled(
   terms: [Term],
   direction: Direction,

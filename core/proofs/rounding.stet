@@ -64,9 +64,15 @@ pub proof fn bound_gives_mark(
 }
 
 // Whatever has more than `count` digits before rounding still has afterward.
-pub proof fn power_gives_length(terms: [Term], power: Int, places: Int, mode: Mode, count: Int) {
+pub proof fn power_gives_length(
+  terms: [Term],
+  power: Int,
+  places: Int,
+  rounding: Rounding,
+  count: Int,
+) {
   require versus(terms, -power, 2) >= 0, 0 <= count <= power + places
-  claim rounds_to_at_least(terms, places, mode, ten_to(count))
+  claim rounds_to_at_least(terms, places, rounding, ten_to(count))
 
   places_can_be_added(terms, -power, 2, power + places)
   power_grows_with_exponent(10, count, power + places)
@@ -76,14 +82,17 @@ pub proof fn power_gives_length(terms: [Term], power: Int, places: Int, mode: Mo
 pub proof fn fitting_digits_are_scientific(
   terms: [Term],
   count: Int,
-  mode: Mode,
+  rounding: Rounding,
   digits: Int,
   places: Int,
 ) {
-  require count >= 1, digits >= 0, digits < ten_to(count), is_rounded(terms, places, mode, digits)
+  require count >= 1,
+    digits >= 0,
+    digits < ten_to(count),
+    is_rounded(terms, places, rounding, digits)
   require versus(terms, places - (count - 1), 2) >= 0
-    or rounds_to_at_least(terms, places + 1, mode, ten_to(count))
-  claim is_scientific(terms, count, mode, digits, count - 1 - places)
+    or rounds_to_at_least(terms, places + 1, rounding, ten_to(count))
+  claim is_scientific(terms, count, rounding, digits, count - 1 - places)
 
   spec power = count - 1 - places
   spec least = ten_to(count - 1)
@@ -195,14 +204,14 @@ proof fn power_is_unique(terms: [Term], a: Int, b: Int) {
 pub proof fn scientific_is_unique(
   terms: [Term],
   count: Int,
-  mode: Mode,
+  rounding: Rounding,
   a: Int,
   a_power: Int,
   b: Int,
   b_power: Int,
 ) {
-  require is_scientific(terms, count, mode, a, a_power),
-    is_scientific(terms, count, mode, b, b_power)
+  require is_scientific(terms, count, rounding, a, a_power),
+    is_scientific(terms, count, rounding, b, b_power)
   claim a == b and a_power == b_power
 
   power_is_unique(terms, a_power, b_power)

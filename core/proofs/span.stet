@@ -3,8 +3,8 @@
 part of span
 
 // The lowest mark that rounds to these digits.
-pub spec fn least_mark(mode: Mode, digits: Int) -> Int {
-  match mode {
+pub spec fn least_mark(rounding: Rounding, digits: Int) -> Int {
+  match rounding {
     :down => 4 * digits
     :up => 4 * digits - 3
     :nearest => if digits % 2 == 0 { 4 * digits - 2 } else { 4 * digits - 1 }
@@ -14,7 +14,7 @@ pub spec fn least_mark(mode: Mode, digits: Int) -> Int {
 pub proof fn marks_give_digits(
   terms: [Term],
   places: Int,
-  mode: Mode,
+  rounding: Rounding,
   low: Int,
   high: Int,
   digits: Int,
@@ -24,8 +24,8 @@ pub proof fn marks_give_digits(
     digits >= 0,
     reaches(terms, places, low),
     not reaches(terms, places, high + 1)
-  require least_mark(mode, digits) <= low, high < least_mark(mode, digits + 1)
-  claim is_rounded(terms, places, mode, digits)
+  require least_mark(rounding, digits) <= low, high < least_mark(rounding, digits + 1)
+  claim is_rounded(terms, places, rounding, digits)
 }
 
 spec fn tenth_of(mark: Int) -> Int {

@@ -269,14 +269,14 @@ spec fn has_enough_for(terms: [Term], d: Int) -> Bool {
 }
 
 // No prime is in both a numerator and a denominator, so they share no divisor.
-pub proof fn halves_share_no_divisor(terms: [Term], d: Int) {
+pub proof fn top_and_bottom_share_no_divisor(terms: [Term], d: Int) {
   require is_canonical(terms), has_prime_bases(terms), d >= 2
   claim product(terms, 1) % d != 0 or product(terms, -1) % d != 0
 
   if product(terms, 1) % d == 0 and product(terms, -1) % d == 0 {
     spec prime = numbers.least_prime(d)
     numbers.has_a_prime_factor(d)                           // That's a prime, and it divides d.
-    numbers.divisor_has_fewer(d, product(terms, 1), prime)  // So it's in both halves.
+    numbers.divisor_has_fewer(d, product(terms, 1), prime)  // So it's in both.
     numbers.divisor_has_fewer(d, product(terms, -1), prime)
     exponent_is_times_dividing(terms, 1, prime)
     exponent_is_times_dividing(terms, -1, prime)
