@@ -5,6 +5,7 @@ import ./bound { Bound, Direction, Quotient, Cutoff, operations }
 import ./decimals { excess, is_bound, ten_to }
 import ./exponent { Exponent, Positive }
 import ./order { common_scale }
+import ./prices { least_charge, prime_work, product_work }
 import ./proofs/powers
 import ./root
 import ./terms as lists { Term, are_whole, product }
@@ -72,7 +73,7 @@ pub data Estimate { top: Bound, bottom: Bound, cutoff: Cutoff }
 
 pub fn Radicals.estimate(self, cutoff: Cutoff) -> Estimate {
   claim result.cutoff == cutoff and result.bounds(@terms, 0)
-  claim if succeeds { 50 * operations() <= @work(cutoff.bits) }
+  claim if succeeds { least_charge * operations() <= @work(cutoff.bits) }
   claim before Bound.times(_, _, used) { used.bits == cutoff.bits }
 
   scale: ProofOnly<Scale> = proof_only(Scale { value: common_scale(@terms, []) })
@@ -111,7 +112,9 @@ fn enclose(radicals: [Radical], cutoff: Cutoff, scale: ProofOnly<Scale>) -> Boun
     result.value().power(n),
     value_of(radicals, n) * extra_factor(radicals.size, cutoff.bits, n),
   )
-  claim if succeeds { 50 * operations() <= work_of(radicals, cutoff.bits) }
+  claim if succeeds {
+    least_charge * operations() <= work_of(radicals, cutoff.bits)
+  }
 
   var total = Bound.exactly(1)
   proof powers.of_one(n)
@@ -120,7 +123,7 @@ fn enclose(radicals: [Radical], cutoff: Cutoff, scale: ProofOnly<Scale>) -> Boun
       total.value().power(n),
       value_of(radicals[..at], n) * extra_factor(at, cutoff.bits, n),
     )
-    invariant 50 * operations() <= work_of(radicals[..at], cutoff.bits)
+    invariant least_charge * operations() <= work_of(radicals[..at], cutoff.bits)
 
     radicand = order.enclose(radical.terms, 0, cutoff)
     factor = root.scaled_root(radicand, radical.degree, cutoff)
@@ -169,19 +172,11 @@ fn work_to_enclose(radicals: [Radical], bits: Size) -> Int {
 
     products =
       order.products_for(radical.terms, 0).saturating_add(root.products_for(radical.degree, bits))
-    for_primes = radical.terms.size.saturating_mul(bits / 64 + order.product_overhead)
-    work = work.saturating_add(work_for_products(products, bits)).saturating_add(for_primes)
+    for_primes = prices.for_primes(radical.terms.size, bits)
+    work = work.saturating_add(prices.for_products(products, bits)).saturating_add(for_primes)
   }
 
   work
-}
-
-// A quotient is charged as a product is.
-pub fn work_for_products(count: Int, bits: Size) -> Int {
-  claim if count >= 0 { result == min(count * product_work(bits), Int.max_value()) }
-
-  words = bits / 64
-  count.saturating_mul(words.saturating_mul(words).saturating_add(order.product_overhead))
 }
 
 // Multiplies by 10^places. A negative power goes on the bottom.

@@ -8,6 +8,7 @@ import big { Nat }
 import ./bound { Bound, Direction, Cutoff }
 import ./exponent { Exponent }
 import ./numbers
+import ./prices { least_charge, prime_work, product_work }
 import ./proofs/powers
 import ./terms {
   Term, are_integers, exponent_in, has_prime_bases, is_canonical, product, stands_for_ratio,
@@ -21,9 +22,6 @@ pub type Comparison = less | equal | greater | undecided
 // spare, since an exponent of up to 2^63 magnifies the rounding error of its base.
 const first_bits = 128
 const first_places = 64
-
-// Allocating a product costs about as much as this many multiplications of words.
-pub const product_overhead = 100
 
 // Two products with positive exponents. In each, the primes needn't be in order.
 pub type Sides { pub readonly left: List<Term>, pub readonly right: List<Term> }
@@ -39,7 +37,7 @@ pub fn compare(a: [Term], b: [Term], max_work: Size) -> Comparison {
   claim if result == :less { is_less(a, b) }
   claim if result == :greater { is_less(b, a) }
   claim if succeeds and cancel(a, b) returns sides {
-    50 * (Bound.times.calls.size - first_round_multiplications(sides)) <= max_work
+    least_charge * (Bound.times.calls.size - first_round_multiplications(sides)) <= max_work
   }
 
   if a == b { return :equal }
@@ -66,13 +64,13 @@ fn refine(sides: Sides, first: Precision, max_work: Size) -> Comparison {
   claim has_evidence(sides, result)
 
   // This counts the multiplications that are really made, whatever `work_for` estimates.
-  claim if succeeds { 50 * Bound.times.calls.size <= max_work }
+  claim if succeeds { least_charge * Bound.times.calls.size <= max_work }
 
   var precision = first, work_left = max_work
   loop {
     // A finer round than this would cost more than any work limit, so doubling can't overflow.
     invariant precision.places <= precision.bits <= 1 << 40
-    invariant 50 * Bound.times.calls.size <= max_work - work_left
+    invariant least_charge * Bound.times.calls.size <= max_work - work_left
     decreases work_left
 
     precision = Precision { bits: 2 * precision.bits, places: 2 * precision.places }
@@ -267,12 +265,10 @@ fn work_for(sides: Sides, precision: Precision) -> Int {
   claim result >= 1 and (precision.bits <= 1 << 40 or result > 1 << 56)
   claim result == min(round_work(sides, precision), Int.max_value())
 
-  words = precision.bits / 64
-  per_product = words.saturating_mul(words).saturating_add(product_overhead)
   products = products_for(sides.left, precision.places)
     .saturating_add(products_for(sides.right, precision.places))
-  for_powers = products.saturating_mul(per_product)
-  for_primes = (sides.left.size + sides.right.size).saturating_mul(words + product_overhead)
+  for_powers = prices.for_products(products, precision.bits)
+  for_primes = prices.for_primes(sides.left.size + sides.right.size, precision.bits)
 
   // Each side is bounded from above and from below.
   for_powers.saturating_add(for_primes).saturating_mul(2)

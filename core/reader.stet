@@ -6,7 +6,8 @@
 import big { Integer, Nat }
 import ./bound { Bound, Quotient, Cutoff, operations }
 import ./decimals { halves_in, is_rounded, rounds_to_at_least, ten_to, versus }
-import ./estimate { Estimate, Radicals, product_work, work_for_products }
+import ./estimate { Estimate, Radicals }
+import ./prices { least_charge, product_work }
 import ./span { Rounding, Span }
 import ./terms as lists { Term, is_canonical }
 
@@ -62,14 +63,14 @@ pub fn Reader.refine(self, request: Request, max_work: Size) -> Answer? {
   claim if result is some(answer) { answer.is_right(@terms(), request) }
 
   // This counts the products and quotients that are really made, whatever `work_for` estimates.
-  claim if succeeds { 50 * operations() <= max_work }
+  claim if succeeds { least_charge * operations() <= max_work }
   claim before Bound.times(_, _, cutoff) { is_affordable(cutoff.bits, max_work) }
 
   length = @power.add(request.places).add_int(2)
   digits = if length.negative { 0 } else { try length.to_int() }
   var bits = try Size.of(first_bits + max(i128(digits) * 10 / 3, first_bits)), work_left = max_work
   loop {
-    invariant 50 * operations() <= max_work - work_left
+    invariant least_charge * operations() <= max_work - work_left
     decreases work_left
 
     work = @work_for(request, bits)
@@ -82,7 +83,7 @@ pub fn Reader.refine(self, request: Request, max_work: Size) -> Answer? {
 
 fn enclose(radicals: Radicals, bits: Size) -> Enclosure {
   claim result.holds(radicals.terms, bits)
-  claim if succeeds { 50 * operations() <= 2 * radicals.work(bits) }
+  claim if succeeds { least_charge * operations() <= 2 * radicals.work(bits) }
 
   Enclosure {
     low: radicals.estimate(Cutoff { direction: :down, bits }),
@@ -158,7 +159,7 @@ fn Reader.work_for(self, request: Request, bits: Size) -> Int {
 
   claim result == min(2 * (@radicals.work(bits) + to_finish_one), Int.max_value())
 
-  to_finish = work_for_products(2 * request.places.magnitude.bit_length() + 3, bits)
+  to_finish = prices.for_products(2 * request.places.magnitude.bit_length() + 3, bits)
   @radicals.work_for(bits).saturating_add(to_finish).saturating_mul(2)
 }
 

@@ -2,9 +2,6 @@
 
 part of estimate
 
-// What a product or a quotient of two bounds is charged.
-pub spec fn product_work(bits: Int) -> Int { bits / 64 * (bits / 64) + 100 }
-
 pub spec fn Radicals.work(self, bits: Size) -> Int { work_of(@top, bits) + work_of(@bottom, bits) }
 
 spec fn work_of(radicals: [Radical], bits: Size) -> Int {
@@ -14,5 +11,5 @@ spec fn work_of(radicals: [Radical], bits: Size) -> Int {
   products = 1 + order.power_steps(last.terms, 0) + root.products_for(last.degree, bits)
   work_of(radicals[..radicals.size - 1], bits)
     + products * product_work(bits)
-    + last.terms.size * (bits / 64 + 100)
+    + last.terms.size * prime_work(bits)
 }

@@ -2,13 +2,11 @@
 
 part of order
 
-// What a round is charged. A product of two bounds takes words^2 multiplications, and one of a
-// bound and a prime takes `words`.
+// What a round is charged.
 spec fn round_work(sides: Sides, precision: Precision) -> Int {
-  words = precision.bits / 64
   steps = power_steps(sides.left, precision.places) + power_steps(sides.right, precision.places)
   primes = sides.left.size + sides.right.size
-  2 * ((steps + 2) * (words * words + 100) + primes * (words + 100))
+  2 * ((steps + 2) * product_work(precision.bits) + primes * prime_work(precision.bits))
 }
 
 // The first round is allowed this many calls of `Bound.times`, outside the work limit.
