@@ -17,8 +17,8 @@ pub const default_max_work = 1_000_000_000
 // 64-bit words.
 pub fn Factored.compare(self, other: Factored, max_work: Size = default_max_work) -> Comparison {
   claim (result == :equal) == (self == other)
-  claim if result == :less { order.is_less(@terms, other.terms) }
-  claim if result == :greater { order.is_less(other.terms, @terms) }
+  claim if result == :less { magnitudes.is_less(@terms, other.terms) }
+  claim if result == :greater { magnitudes.is_less(other.terms, @terms) }
 
   // Past the first pass's two words, no precision is so fine that one product would use up
   // max_work.

@@ -13,6 +13,7 @@ import ./core/decimals { is_rounded, is_scientific, rounds_to_at_least, ten_to }
 import ./core/expand
 import ./core/exponent as exponents { fits }
 import ./core/factorials
+import ./core/magnitudes
 import ./core/modular { mul_mod, pow_mod }
 import ./core/numbers { divisors_up_to, factorial_of, product_of_factorials, product_of_run }
 import ./core/order

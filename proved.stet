@@ -4,7 +4,7 @@ import big { Nat }
 import ./core/decimals { ten_to, versus }
 import ./core/exponent
 import ./core/numbers { factorial_of }
-import ./core/order
+import ./core/magnitudes
 import ./core/primes { sinclair_is_right }
 import ./core/terms { are_whole, exponent_in, product, stands_for_ratio }
 import ./primepowers {
@@ -31,10 +31,10 @@ pub proof fn equal_exponents_make_identical_lists(a: Factored, b: Factored) {
 // If neither of two numbers is less than the other, their lists are identical.
 pub proof fn equal_numbers_have_identical_lists(a: Factored, b: Factored) {
   require sinclair_is_right()
-  require not order.is_less(a.terms, b.terms), not order.is_less(b.terms, a.terms)
+  require not magnitudes.is_less(a.terms, b.terms), not magnitudes.is_less(b.terms, a.terms)
   claim a == b
 
-  order.unordered_lists_are_identical(a.terms, b.terms)
+  magnitudes.unordered_lists_are_identical(a.terms, b.terms)
 }
 
 // A fraction is called whole exactly when its denominator divides its numerator.
@@ -194,8 +194,8 @@ pub fn compare_integers(a: Int, b: Int, max_work: Size) -> Comparison {
   claim if succeeds { is_true_of(result, a, b) }
 
   (x, y) = (from_int(a), from_int(b))
-  proof order.fractions_cross_multiply(x.terms, a, 1, y.terms, b, 1)
-  proof order.fractions_cross_multiply(y.terms, b, 1, x.terms, a, 1)
+  proof magnitudes.fractions_cross_multiply(x.terms, a, 1, y.terms, b, 1)
+  proof magnitudes.fractions_cross_multiply(y.terms, b, 1, x.terms, a, 1)
   x.compare(y, max_work)
 }
 
@@ -205,8 +205,8 @@ pub fn compare_ratios(a: Int, b: Int, c: Int, d: Int, max_work: Size) -> Compari
   claim if succeeds and sinclair_is_right() and a * d == c * b { result == :equal }
 
   (x, y) = (from_ratio(a, b), from_ratio(c, d))
-  proof order.fractions_cross_multiply(x.terms, a, b, y.terms, c, d)
-  proof order.fractions_cross_multiply(y.terms, c, d, x.terms, a, b)
+  proof magnitudes.fractions_cross_multiply(x.terms, a, b, y.terms, c, d)
+  proof magnitudes.fractions_cross_multiply(y.terms, c, d, x.terms, a, b)
   prove if sinclair_is_right() and a * d == c * b { x == y } by {
     equal_numbers_have_identical_lists(x, y)
   }

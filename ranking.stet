@@ -26,7 +26,7 @@ pub fn rank(
     every j in 0..positions.size {
       every i in 0..j {
         spec (a, b) = (numbers[positions[i]].terms, numbers[positions[j]].terms)
-        order.is_less(a, b) or order.is_less(b, a) or positions[i] < positions[j]
+        magnitudes.is_less(a, b) or magnitudes.is_less(b, a) or positions[i] < positions[j]
       }
     }
   }
@@ -42,7 +42,7 @@ pub fn rank(
   // A bracket or a comparison goes through a number's terms, and one number may meet all the
   // others. So each gets one bracket, and only numbers that agree to ten digits are compared.
   claim if succeeds { Bracket.of.calls.size <= numbers.size }
-  claim before Factored.compare(a, b, _) { order.are_close(a.terms, b.terms) }
+  claim before Factored.compare(a, b, _) { magnitudes.are_close(a.terms, b.terms) }
   claim if succeeds {
     Factored.compare.calls.size <= numbers.size * halvings(numbers.size)
   }
@@ -223,8 +223,8 @@ spec fn belongs_before(a: Size, b: Size, numbers: [Factored], ordering: Ordering
   y = numbers.get(b) else return false
   if x == y { return a < b }
   match ordering {
-    :smallest_first => order.is_less(x.terms, y.terms)
-    :largest_first => order.is_less(y.terms, x.terms)
+    :smallest_first => magnitudes.is_less(x.terms, y.terms)
+    :largest_first => magnitudes.is_less(y.terms, x.terms)
   }
 }
 
@@ -278,8 +278,12 @@ proof fn belonging_is_transitive(
   claim belongs_before(a, c, numbers, ordering)
 
   spec (x, y, z) = (numbers[a].terms, numbers[b].terms, numbers[c].terms)
-  if order.is_less(x, y) and order.is_less(y, z) { order.less_is_transitive(x, y, z) }
+  if magnitudes.is_less(x, y) and magnitudes.is_less(y, z) {
+    magnitudes.less_is_transitive(x, y, z)
+  }
 
   // From the largest, the same chain runs the other way.
-  if order.is_less(z, y) and order.is_less(y, x) { order.less_is_transitive(z, y, x) }
+  if magnitudes.is_less(z, y) and magnitudes.is_less(y, x) {
+    magnitudes.less_is_transitive(z, y, x)
+  }
 }

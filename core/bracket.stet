@@ -5,7 +5,7 @@ import big { Integer }
 import ./bound { Cutoff }
 import ./decimals { is_bound }
 import ./estimate { Estimate, Radicals }
-import ./order { is_less, is_nearly_at_most }
+import ./magnitudes { is_less, is_nearly_at_most }
 import ./proofs/powers
 import ./terms as lists { Term }
 

@@ -2,7 +2,7 @@
 // nothing with the code that it describes.
 
 import ./bound { Direction }
-import ./order { common_scale }
+import ./magnitudes { common_scale }
 import ./proofs/powers
 import ./span { Rounding }
 import ./terms as lists { Term, product }

@@ -4,10 +4,11 @@ import big { Integer, Nat }
 import ./bound { Bound, Direction, Quotient, Cutoff, operations }
 import ./decimals { excess, is_bound, ten_to }
 import ./exponent { Exponent, Positive }
-import ./order { common_scale }
+import ./magnitudes { common_scale }
 import ./prices { least_charge, prime_work, product_work }
 import ./proofs/powers
 import ./root
+import ./sides
 import ./terms as lists { Term, are_whole, product }
 
 part proofs/estimate, proofs/estimate_work
@@ -30,18 +31,18 @@ pub type Radicals {
 pub fn Radicals.of(terms: [Term]) -> Radicals {
   claim result.terms == terms
 
-  sides = order.cancel(terms, [])
+  ratio = sides.cancel(terms, [])
   scale: ProofOnly<Scale> = proof_only(Scale { value: common_scale(terms, []) })
   Radicals {
-    top: split_by_degree(sides.left, scale),
-    bottom: split_by_degree(sides.right, scale),
+    top: split_by_degree(ratio.left, scale),
+    bottom: split_by_degree(ratio.right, scale),
     terms: proof_only(terms),
   }
 }
 
 // A side's terms are already in order of their denominators.
 fn split_by_degree(side: [Term], scale: ProofOnly<Scale>) -> List<Radical> {
-  proved require scale.value >= 1, order.is_side(side, scale.value)
+  proved require scale.value >= 1, sides.is_side(side, scale.value)
   claim are_radicals(result, scale.value)
     and value_of(result, scale.value) == product(side, scale.value)
 
@@ -125,7 +126,7 @@ fn enclose(radicals: [Radical], cutoff: Cutoff, scale: ProofOnly<Scale>) -> Boun
     )
     invariant least_charge * operations() <= work_of(radicals[..at], cutoff.bits)
 
-    radicand = order.enclose(radical.terms, 0, cutoff)
+    radicand = sides.bound_side(radical.terms, 0, cutoff)
     factor = root.scaled_root(radicand, radical.degree, cutoff)
     spec before = total.value()
     total = total.times(factor, cutoff)
@@ -171,7 +172,7 @@ fn work_to_enclose(radicals: [Radical], bits: Size) -> Int {
     invariant work == min(work_of(radicals[..at], bits), Int.max_value())
 
     products =
-      order.products_for(radical.terms, 0).saturating_add(root.products_for(radical.degree, bits))
+      sides.products_for(radical.terms, 0).saturating_add(root.products_for(radical.degree, bits))
     for_primes = prices.for_primes(radical.terms.size, bits)
     work = work.saturating_add(prices.for_products(products, bits)).saturating_add(for_primes)
   }

@@ -43,11 +43,11 @@ proof fn ranges_give_ratio(a: Bracket, b: Bracket, top: Int, bottom: Int) {
   require top >= 1, bottom >= 1
   require (a.units + 2) * two_to(-gap) * bottom < b.units * two_to(gap) * top
 
-  claim order.has_ratio_below(a.terms, b.terms, top, bottom)
+  claim magnitudes.has_ratio_below(a.terms, b.terms, top, bottom)
 
   spec (left, right) = (two_to(a.shift) * two_to(-b.shift), two_to(b.shift) * two_to(-a.shift))
   powers.signed_sum(2, a.shift, gap)
-  order.ratios_give_order(
+  magnitudes.ratios_give_order(
     (a.units + 2) * bottom * left,
     b.units * top * right,
     (a.units + 2) * two_to(-gap) * bottom,

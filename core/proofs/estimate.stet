@@ -44,7 +44,7 @@ proof fn run_is_one_root(terms: [Term], run: [Term], degree: Int, scale: Int) {
 
 proof fn whole_terms_need_no_rounding(terms: [Term], direction: Direction) {
   require are_whole(terms)
-  claim order.rounded_product(terms, 1, direction) == product(terms, 1)
+  claim sides.rounded_product(terms, 1, direction) == product(terms, 1)
 
   if terms.size > 0 {
     whole_terms_need_no_rounding(terms[..terms.size - 1], direction)

@@ -70,7 +70,7 @@ pub proof fn bounds_give_ratio(
 ) {
   require is_bound(x, :up, a, b), is_bound(y, :down, c, d), top >= 1, bottom >= 1
   require a * d * bottom < c * b * top
-  claim order.has_ratio_below(x, y, top, bottom)
+  claim magnitudes.has_ratio_below(x, y, top, bottom)
 
   spec scale = common_scale(x, y)
   bound_holds_at_scale(x, :up, a, b, common_scale(y, []), scale)
@@ -117,7 +117,7 @@ proof fn bound_holds_at_scale(
   spec (estimate, exact) =
     (top.power(own) * product(terms, -own), product(terms, own) * bottom.power(own))
   bound.powers_hold(direction, estimate, exact, factor)
-  order.own_scale_can_grow(terms, factor)
+  magnitudes.own_scale_can_grow(terms, factor)
   power_of_product(top.power(own), product(terms, -own), factor)
   power_of_product(product(terms, own), bottom.power(own), factor)
   power_of_power(top, own, factor)

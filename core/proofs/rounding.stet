@@ -115,7 +115,7 @@ pub proof fn versus_of_fraction(terms: [Term], places: Int, halves: Int) {
   claim versus(terms, places, halves)
     == 2 * product(terms, 1) * ten_to(places) - halves * product(terms, -1) * ten_to(-places)
 
-  order.integers_need_no_scale(terms)
+  magnitudes.integers_need_no_scale(terms)
   prove common_scale(terms, []) == 1
   prove excess(terms, halves * ten_to(-places), 2 * ten_to(places))
     == product(terms, 1) * (2 * ten_to(places)).power(1)
