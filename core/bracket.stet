@@ -1,19 +1,14 @@
 // Holds a number in a narrow range that fits in a few machine words. Two numbers whose ranges don't
-// meet are then ordered at once, however many terms they have.
+// meet are then ordered at once, however many terms they have. Only rankings use this.
 
 import big { Integer }
-import ./bound { Cutoff }
 import ./decimals { is_bound }
-import ./estimate { Estimate, Radicals }
+import ./estimate { Enclosure, Estimate, Radicals, rough_bits }
 import ./magnitudes { is_less, is_nearly_at_most }
 import ./proofs/powers
 import ./terms as lists { Term }
 
 part proofs/bracket
-
-// The precision of the estimates. An exponent of up to 2^63 uses up about 64 of these bits, and a
-// long list of terms up to 48 more, which leaves more than a bracket keeps.
-const estimate_bits = 192
 
 type Units = Int where 1 << 60 <= it <= 1 << 62
 
@@ -28,9 +23,7 @@ pub type Bracket { units: Units, shift: Shift, pub readonly terms: ProofOnly<Lis
 pub fn Bracket.of(terms: [Term]) -> Bracket {
   claim result.terms == terms
 
-  radicals = Radicals.of(terms)
-  low = radicals.estimate(Cutoff { direction: :down, bits: estimate_bits })
-  high = radicals.estimate(Cutoff { direction: :up, bits: estimate_bits })
+  Enclosure { low, high } = Radicals.of(terms).enclose(rough_bits)
   length = low.top.bit_length().to_integer().sub(low.bottom.bit_length().to_integer())
   shift = length.sub_int(61)
   units = whole_units(low, shift) else panic("the shift leaves 61 or 62 bits")
@@ -58,9 +51,9 @@ fn whole_units(estimate: Estimate, shift: Integer) -> Units? {
   }
 
   quotient = if shift.negative {
-    estimate.top.shl(shift.magnitude).divided_by(estimate.bottom, estimate_bits)
+    estimate.top.shl(shift.magnitude).divided_by(estimate.bottom, rough_bits)
   } else {
-    estimate.top.divided_by(estimate.bottom.shl(shift.magnitude), estimate_bits)
+    estimate.top.divided_by(estimate.bottom.shl(shift.magnitude), rough_bits)
   }
 
   Units.of(try (try quotient).whole.to_u64())

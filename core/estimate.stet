@@ -1,4 +1,5 @@
-// Encloses a number between two fractions of bounds, without expanding it.
+// Encloses a number between two fractions of bounds, without expanding it. Readings and rankings
+// both start from this.
 
 import big { Integer, Nat }
 import ./bound { Bound, Direction, Quotient, Cutoff, operations }
@@ -12,6 +13,11 @@ import ./sides
 import ./terms as lists { Term, are_whole, product }
 
 part proofs/estimate, proofs/estimate_work
+
+// The precision of a reading's or a ranking's first pass over a number, which doesn't count toward
+// the work limit. An exponent of up to 2^63 uses up about 64 of these bits, and a long list of
+// terms up to 48 more. That leaves more than the 67 that 20 digits take, or the 62 of a Bracket.
+pub const rough_bits = 192
 
 // A root of the whole number that these terms multiply out to.
 data Radical { terms: List<Term>, degree: Positive }
@@ -72,14 +78,27 @@ fn split_by_degree(side: [Term], scale: ProofOnly<Scale>) -> List<Radical> {
 // A fraction that's on the side of a number that its cutoff says.
 pub data Estimate { top: Bound, bottom: Bound, cutoff: Cutoff }
 
-pub fn Radicals.estimate(self, cutoff: Cutoff) -> Estimate {
+// An estimate on each side of a number.
+pub data Enclosure { low: Estimate, high: Estimate }
+
+pub fn Radicals.enclose(self, bits: Size) -> Enclosure {
+  claim result.holds(@terms, bits)
+  claim if succeeds { least_charge * operations() <= 2 * @work(bits) }
+
+  Enclosure {
+    low: @estimate(Cutoff { direction: :down, bits }),
+    high: @estimate(Cutoff { direction: :up, bits }),
+  }
+}
+
+fn Radicals.estimate(self, cutoff: Cutoff) -> Estimate {
   claim result.cutoff == cutoff and result.bounds(@terms, 0)
   claim if succeeds { least_charge * operations() <= @work(cutoff.bits) }
   claim before Bound.times(_, _, used) { used.bits == cutoff.bits }
 
   scale: ProofOnly<Scale> = proof_only(Scale { value: common_scale(@terms, []) })
-  top = enclose(@top, cutoff, scale)
-  bottom = enclose(@bottom, cutoff.opposite(), scale)
+  top = bound_radicals(@top, cutoff, scale)
+  bottom = bound_radicals(@bottom, cutoff.opposite(), scale)
   proof top_and_bottom_make_a_bound(
     @terms,
     cutoff.direction,
@@ -104,7 +123,7 @@ fn extra_bits(radicals: [Radical], bits: Size) -> Nat {
 }
 
 // Bounds the product of the radicals, times 2^bits for each.
-fn enclose(radicals: [Radical], cutoff: Cutoff, scale: ProofOnly<Scale>) -> Bound {
+fn bound_radicals(radicals: [Radical], cutoff: Cutoff, scale: ProofOnly<Scale>) -> Bound {
   proved require scale.value >= 1, are_radicals(radicals, scale.value)
   spec n = scale.value
   spec direction = cutoff.direction
@@ -161,10 +180,10 @@ fn enclose(radicals: [Radical], cutoff: Cutoff, scale: ProofOnly<Scale>) -> Boun
 pub fn Radicals.work_for(self, bits: Size) -> Int {
   claim result == min(@work(bits), Int.max_value())
 
-  work_to_enclose(@top, bits).saturating_add(work_to_enclose(@bottom, bits))
+  work_to_bound(@top, bits).saturating_add(work_to_bound(@bottom, bits))
 }
 
-fn work_to_enclose(radicals: [Radical], bits: Size) -> Int {
+fn work_to_bound(radicals: [Radical], bits: Size) -> Int {
   claim result == min(work_of(radicals, bits), Int.max_value())
 
   var work = 0
@@ -179,6 +198,8 @@ fn work_to_enclose(radicals: [Radical], bits: Size) -> Int {
 
   work
 }
+
+// Only readings use the rest of this code, which takes an estimate to its decimal digits.
 
 // Multiplies by 10^places. A negative power goes on the bottom.
 pub fn Estimate.shifted(self, places: Integer) -> Estimate {
@@ -247,6 +268,13 @@ pub spec fn Estimate.bounds(self, terms: [Term], places: Int) -> Bool {
     @top.value() * ten_to(-places),
     @bottom.value() * ten_to(places),
   )
+}
+
+pub spec fn Enclosure.holds(self, terms: [Term], bits: Size) -> Bool {
+  @low.cutoff == Cutoff { direction: :down, bits }
+    and @low.bounds(terms, 0)
+    and @high.cutoff == Cutoff { direction: :up, bits }
+    and @high.bounds(terms, 0)
 }
 
 pub spec fn Estimate.is_shifted(self, before: Estimate, places: Int) -> Bool {

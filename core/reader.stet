@@ -6,14 +6,10 @@
 import big { Integer, Nat }
 import ./bound { Bound, Quotient, Cutoff, operations }
 import ./decimals { halves_in, is_rounded, rounds_to_at_least, ten_to, versus }
-import ./estimate { Estimate, Radicals }
+import ./estimate { Enclosure, Estimate, Radicals, rough_bits }
 import ./prices { least_charge, product_work }
 import ./span { Rounding, Span }
 import ./terms as lists { Term, is_canonical }
-
-// The precision of the first round, which doesn't count toward the work limit. An exponent of up to
-// 2^63 uses up about 64 of these bits, and 20 digits take 67 more.
-const first_bits = 192
 
 // A number, with what its first round found.
 pub type Reader {
@@ -22,12 +18,10 @@ pub type Reader {
   rough: Enclosure,
   pub readonly power: Integer,  // The power of ten of the first digit, or rarely one less.
 }
-  claim @rough.holds(@terms(), first_bits) and versus(@terms(), -@power.value(), 2) >= 0
+  claim @rough.holds(@terms(), rough_bits) and versus(@terms(), -@power.value(), 2) >= 0
   claim if @exact_places is some(places) {
     versus(@terms(), places, halves_in(@terms(), places)) == 0
   }
-
-data Enclosure { low: Estimate, high: Estimate }
 
 pub type DigitCount = Size where it >= 1
 
@@ -41,10 +35,10 @@ pub data Answer { digits: Nat, places: Integer }
 pub fn Reader.of(terms: [Term]) -> Reader {
   proved require is_canonical(terms)
   claim result.terms() == terms
-  claim before Bound.times(_, _, cutoff) { cutoff.bits == first_bits }
+  claim before Bound.times(_, _, cutoff) { cutoff.bits == rough_bits }
 
   radicals = Radicals.of(terms)
-  rough = enclose(radicals, first_bits)
+  rough = radicals.enclose(rough_bits)
   power = rough.low.power_reached(proof_only(terms))
   Reader { radicals, exact_places: span.exact_places(terms), rough, power }
 }
@@ -68,7 +62,7 @@ pub fn Reader.refine(self, request: Request, max_work: Size) -> Answer? {
 
   length = @power.add(request.places).add_int(2)
   digits = if length.negative { 0 } else { try length.to_int() }
-  var bits = try Size.of(first_bits + max(i128(digits) * 10 / 3, first_bits)), work_left = max_work
+  var bits = try Size.of(rough_bits + max(i128(digits) * 10 / 3, rough_bits)), work_left = max_work
   loop {
     invariant least_charge * operations() <= max_work - work_left
     decreases work_left
@@ -76,18 +70,8 @@ pub fn Reader.refine(self, request: Request, max_work: Size) -> Answer? {
     work = @work_for(request, bits)
     if work > work_left { return none }
     work_left -= work
-    if @try_round(enclose(@radicals, bits), request) is some(answer) { return answer }
+    if @try_round(@radicals.enclose(bits), request) is some(answer) { return answer }
     bits = try Size.of(2 * bits)
-  }
-}
-
-fn enclose(radicals: Radicals, bits: Size) -> Enclosure {
-  claim result.holds(radicals.terms, bits)
-  claim if succeeds { least_charge * operations() <= 2 * radicals.work(bits) }
-
-  Enclosure {
-    low: radicals.estimate(Cutoff { direction: :down, bits }),
-    high: radicals.estimate(Cutoff { direction: :up, bits }),
   }
 }
 
@@ -167,13 +151,6 @@ fn Reader.work_for(self, request: Request, bits: Size) -> Int {
 
 pub spec fn Reader.terms(self) -> [Term] { @radicals.terms }
 
-spec fn Enclosure.holds(self, terms: [Term], bits: Size) -> Bool {
-  @low.cutoff == Cutoff { direction: :down, bits }
-    and @low.bounds(terms, 0)
-    and @high.cutoff == Cutoff { direction: :up, bits }
-    and @high.bounds(terms, 0)
-}
-
 pub spec fn Answer.is_right(self, terms: [Term], request: Request) -> Bool {
   places = @places.value()
   is_rounded(terms, places, request.rounding, @digits.value()) and match request.most_digits {
@@ -186,5 +163,5 @@ pub spec fn Answer.is_right(self, terms: [Term], request: Request) -> Bool {
 
 // Past the first round's, no precision is so fine that one product would use up max_work.
 pub spec fn is_affordable(bits: Int, max_work: Int) -> Bool {
-  bits == first_bits or bits / 64 * (bits / 64) <= max_work
+  bits == rough_bits or bits / 64 * (bits / 64) <= max_work
 }
