@@ -27,6 +27,7 @@ import ./core/terms as lists {
 }
 
 part arithmetic, comparison, counting, divisibility, expansion, ranking, readings
+part core/proofs/ranking
 
 // These are Ints with a range.
 pub type Prime = primes.Prime

@@ -31,12 +31,7 @@ pub fn rank(
     }
   }
 
-  claim if result == :undecided {
-    any a in numbers {
-      any b in numbers { a.compare(b, max_work) == :undecided }
-    }
-  }
-
+  claim if result == :undecided { has_undecided_pair(numbers, max_work) }
   claim before Factored.compare(_, _, limit) { limit == max_work }
 
   // A bracket or a comparison goes through a number's terms, and one number may meet all the
@@ -47,49 +42,39 @@ pub fn rank(
     Factored.compare.calls.size <= numbers.size * halvings(numbers.size)
   }
 
-  brackets = brackets_of(numbers)
-  positions =
-    rank_between(numbers, brackets, 0, numbers.size, ordering, max_work) else return :undecided
-
+  ranker = Ranker.of(numbers, ordering, max_work)
+  positions = ranker.rank_between(0, numbers.size) else return :undecided
   proof neighbors_give_ranking(positions, numbers, ordering)
   :settled(positions)
 }
 
-fn brackets_of(numbers: [Factored]) -> List<Bracket> {
-  claim are_brackets_of(result, numbers)
+// The arguments of one ranking, with a bracket for each number.
+type Ranker { numbers: [Factored], brackets: List<Bracket>, ordering: Ordering, max_work: Size }
+  claim @brackets.size == @numbers.size
+  claim every at, number in @numbers { @brackets[at].terms == number.terms }
+
+fn Ranker.of(numbers: [Factored], ordering: Ordering, max_work: Size) -> Ranker {
+  claim result.numbers == numbers and result.ordering == ordering and result.max_work == max_work
   claim if succeeds { Bracket.of.calls.size == numbers.size }
 
   var brackets = List<Bracket>()
   for number in numbers { brackets.push(Bracket.of(number.terms)) }
 
-  brackets
+  Ranker { numbers, brackets, ordering, max_work }
 }
 
 // Ranks the positions from start up to end by a merge sort, or returns none if that's undecided.
 // allow(deep-input): each level halves the range.
-fn rank_between(
-  numbers: [Factored],
-  brackets: [Bracket],
-  start: Size,
-  end: Size,
-  ordering: Ordering,
-  max_work: Size,
-) -> List<Size>? {
-  require start <= end <= numbers.size
-  proved require are_brackets_of(brackets, numbers)
+fn Ranker.rank_between(self, start: Size, end: Size) -> List<Size>? {
+  require start <= end <= @numbers.size
   decreases end - start
   claim if result is some(positions) {
     positions.size == end - start and has_each_once(positions, start, end)
   }
 
-  claim if result is some(positions) { has_neighbors_in_order(positions, numbers, ordering) }
-  claim if result is none {
-    any a in numbers {
-      any b in numbers { a.compare(b, max_work) == :undecided }
-    }
-  }
-
-  claim before Factored.compare(_, _, limit) { limit == max_work }
+  claim if result is some(positions) { has_neighbors_in_order(positions, @numbers, @ordering) }
+  claim if result is none { has_undecided_pair(@numbers, @max_work) }
+  claim before Factored.compare(_, _, limit) { limit == @max_work }
   claim if succeeds {
     Factored.compare.calls.size <= (end - start) * halvings(end - start)
   }
@@ -98,24 +83,16 @@ fn rank_between(
   if end - start == 1 { return [start] }
   middle = (start + end) / 2
   proof more_take_more_halvings(middle - start, end - middle)
-  earlier = try rank_between(numbers, brackets, start, middle, ordering, max_work)
-  later = try rank_between(numbers, brackets, middle, end, ordering, max_work)
+  earlier = try @rank_between(start, middle)
+  later = try @rank_between(middle, end)
   proof none_is_outside(earlier, start, middle)
   proof none_is_outside(later, middle, end)
-  merge(numbers, brackets, earlier, later, ordering, max_work)
+  @merge(earlier, later)
 }
 
-fn merge(
-  numbers: [Factored],
-  brackets: [Bracket],
-  earlier: [Size],
-  later: [Size],
-  ordering: Ordering,
-  max_work: Size,
-) -> List<Size>? {
-  proved require are_brackets_of(brackets, numbers)
-  proved require has_neighbors_in_order(earlier, numbers, ordering)
-  proved require has_neighbors_in_order(later, numbers, ordering)
+fn Ranker.merge(self, earlier: [Size], later: [Size]) -> List<Size>? {
+  proved require has_neighbors_in_order(earlier, @numbers, @ordering)
+  proved require has_neighbors_in_order(later, @numbers, @ordering)
   proved require every a in earlier {
     every b in later { a < b }
   }
@@ -126,37 +103,32 @@ fn merge(
     }
   }
 
-  claim if result is some(merged) { has_neighbors_in_order(merged, numbers, ordering) }
-  claim if result is none {
-    any a in numbers {
-      any b in numbers { a.compare(b, max_work) == :undecided }
-    }
-  }
-
+  claim if result is some(merged) { has_neighbors_in_order(merged, @numbers, @ordering) }
+  claim if result is none { has_undecided_pair(@numbers, @max_work) }
   claim if succeeds { Factored.compare.calls.size <= earlier.size + later.size }
 
   var merged = List<Size>(), i = 0, j = 0
   while i < earlier.size and j < later.size {
-    // What's merged so far is the start of both halves, in order.
+    // What's merged so far is the start of both lists, in order.
     invariant 0 <= i <= earlier.size and 0 <= j <= later.size and merged.size == i + j
     invariant every at: Int {
       merged.count(it => it == at)
         == earlier[..i].count(it => it == at) + later[..j].count(it => it == at)
     }
 
-    invariant has_neighbors_in_order(merged, numbers, ordering)
+    invariant has_neighbors_in_order(merged, @numbers, @ordering)
     invariant if merged.last() is some(last) {
-      (i == earlier.size or belongs_before(last, earlier[i], numbers, ordering))
-        and (j == later.size or belongs_before(last, later[j], numbers, ordering))
+      (i == earlier.size or belongs_before(last, earlier[i], @numbers, @ordering))
+        and (j == later.size or belongs_before(last, later[j], @numbers, @ordering))
     }
 
     invariant Factored.compare.calls.size <= i + j
     decreases earlier.size + later.size - i - j
 
-    is_earlier_first = match compare_at(numbers, brackets, earlier[i], later[j], max_work) {
-      :less => ordering == :smallest_first
+    is_earlier_first = match @compare_at(earlier[i], later[j]) {
+      :less => @ordering == :smallest_first
       :equal => true
-      :greater => ordering == :largest_first
+      :greater => @ordering == :largest_first
       :undecided => return none
     }
 
@@ -175,25 +147,20 @@ fn merge(
 }
 
 // Orders the numbers at two positions, and leaves their terms alone if their brackets are apart.
-fn compare_at(
-  numbers: [Factored],
-  brackets: [Bracket],
-  a: Size,
-  b: Size,
-  max_work: Size,
-) -> Comparison {
-  proved require are_brackets_of(brackets, numbers), a < numbers.size, b < numbers.size
+fn Ranker.compare_at(self, a: Size, b: Size) -> Comparison {
+  proved require a < @numbers.size, b < @numbers.size
 
-  if brackets[a].is_below(brackets[b]) { return :less }
-  if brackets[b].is_below(brackets[a]) { return :greater }
-  numbers[a].compare(numbers[b], max_work)
+  if @brackets[a].is_below(@brackets[b]) { return :less }
+  if @brackets[b].is_below(@brackets[a]) { return :greater }
+  @numbers[a].compare(@numbers[b], @max_work)
 }
 
 // The claims are written in terms of these definitions.
 
-spec fn are_brackets_of(brackets: [Bracket], numbers: [Factored]) -> Bool {
-  brackets.size == numbers.size
-    and every at, number in numbers { brackets[at].terms == number.terms }
+spec fn has_undecided_pair(numbers: [Factored], max_work: Size) -> Bool {
+  any a in numbers {
+    any b in numbers { a.compare(b, max_work) == :undecided }
+  }
 }
 
 // Whether these are the positions from start up to end, each exactly once, and no others.
@@ -234,56 +201,4 @@ spec fn halvings(size: Int) -> Int {
   claim result >= 0
 
   if size <= 1 { 0 } else { 1 + halvings((size + 1) / 2) }
-}
-
-proof fn more_take_more_halvings(fewer: Int, more: Int) {
-  require fewer <= more
-  decreases more
-  claim halvings(fewer) <= halvings(more)
-
-  if fewer > 1 { more_take_more_halvings((fewer + 1) / 2, (more + 1) / 2) }
-}
-
-proof fn none_is_outside(positions: [Size], start: Int, end: Int) {
-  require has_each_once(positions, start, end)
-  claim every at in positions { start <= at < end }
-
-  prove every at in positions { positions.count(it => it == at) >= 1 }
-}
-
-proof fn neighbors_give_ranking(positions: [Size], numbers: [Factored], ordering: Ordering) {
-  require has_neighbors_in_order(positions, numbers, ordering)
-  decreases positions.size
-  claim is_ranked(positions, numbers, ordering)
-
-  if positions.size >= 2 {
-    spec last = positions.size - 1
-    neighbors_give_ranking(positions[..last], numbers, ordering)
-    prove every i in 0..last - 1 {
-      belongs_before(positions[i], positions[last], numbers, ordering)
-    } by {
-      belonging_is_transitive(positions[i], positions[last - 1], positions[last], numbers, ordering)
-    }
-  }
-}
-
-proof fn belonging_is_transitive(
-  a: Size,
-  b: Size,
-  c: Size,
-  numbers: [Factored],
-  ordering: Ordering,
-) {
-  require belongs_before(a, b, numbers, ordering), belongs_before(b, c, numbers, ordering)
-  claim belongs_before(a, c, numbers, ordering)
-
-  spec (x, y, z) = (numbers[a].terms, numbers[b].terms, numbers[c].terms)
-  if magnitudes.is_less(x, y) and magnitudes.is_less(y, z) {
-    magnitudes.less_is_transitive(x, y, z)
-  }
-
-  // From the largest, the same chain runs the other way.
-  if magnitudes.is_less(z, y) and magnitudes.is_less(y, x) {
-    magnitudes.less_is_transitive(z, y, x)
-  }
 }

@@ -66,8 +66,15 @@ pub fn Bracket.is_below(self, other: Bracket) -> Bool {
   proof ranges_give_order(self, other)
   gap = other.shift - @shift
   proof power_grows_with_exponent(2, 3, gap.abs())
+
+  // Both ranges lie from 2^60 to 2^62 + 2 of their own units. So one whose unit is 8 times the
+  // other's, or more, is all above it, but at 4 times they may still meet.
   if gap.abs() > 2 { return gap > 0 }
-  i128(@units + 2) << Int(max(-gap, 0)) < i128(other.units) << Int(max(gap, 0))
+
+  // The range with the larger unit is shifted to the smaller one, which may take it past an Int.
+  own_end = i128(@units + 2) << Int(max(-gap, 0))
+  other_start = i128(other.units) << Int(max(gap, 0))
+  own_end < other_start
 }
 
 // A negative power counts as 1, so 2^n is the fraction two_to(n) / two_to(-n).
