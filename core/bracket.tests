@@ -1,8 +1,5 @@
-import ./exponent { Exponent, Positive }
-
-fn term(prime: Int, top: Int, bottom: Positive = 1) -> Term {
-  Term { prime, exponent: Exponent.from_int(1).times(top, bottom) else panic("it fits") }
-}
+import ./exponent { Positive }
+import ./samples { term }
 
 // 2^(1/2) * 3^(-2/3) * 5^(3/2) * 7 is 53.209258626656555256592598440768.
 test "a bracket has a number's first bits" {

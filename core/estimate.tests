@@ -1,8 +1,5 @@
 import ./bound { Direction }
-
-fn term(prime: Int, top: Int, bottom: Positive = 1) -> Term {
-  Term { prime, exponent: Exponent.from_int(1).times(top, bottom) else panic("it fits") }
-}
+import ./samples { term }
 
 fn estimate_of(terms: [Term], direction: Direction) -> Estimate {
   Radicals.of(terms).estimate(Cutoff { direction, bits: 192 })

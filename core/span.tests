@@ -13,7 +13,7 @@ fn rounded_marks(rounding: Rounding) -> Text {
   text
 }
 
-test "each mark from 0 to 3 is rounded in the way that was asked, and a tie goes to the even digit" {
+test "each mark from 0 to 3 rounds in the way asked for, and a tie goes to the even digit" {
   expect rounded_marks(:down) == "0000111122223"
   expect rounded_marks(:up) == "0111122223333"
   expect rounded_marks(:nearest) == "0001112222233"

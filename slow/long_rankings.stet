@@ -3,12 +3,12 @@
 
 import primepowers { Factored, Problem, factorial, from_int, from_ratio, one, permutations }
 import random
-import /test/support/ranking_time { check_ranking, run }
+import /test/support/rankings { check_ranking, integers }
 
 // Shuffles the numbers for k from 1 to count, which have to fall as k rises.
 fn check_shuffled(what: Str, count: Size, number_for: fn(Int) -> Factored fails Problem)
     fails Problem {
-  var ks = run(1, count), rng = random.new(1), falling = run(0, count - 1)
+  var ks = integers(1, count), rng = random.new(1), falling = integers(0, count - 1)
   rng.shuffle(edit ks)
   falling.sort_by_int(at => ks[at])
   numbers = ks.map(k => number_for(k))
@@ -31,7 +31,7 @@ fn main() {
     "100,000 equal numbers",
     List.filled(100_000, primes),
     :smallest_first,
-    run(0, 99_999),
+    integers(0, 99_999),
   )
 
   check_shuffled("a million fractions", 1_000_000, k => from_ratio(k + 1, k))

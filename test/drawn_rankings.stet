@@ -3,7 +3,7 @@
 
 import primepowers { Factored, Ordering, Problem, binomial, factorial, from_int, from_ratio }
 import random { Rng }
-import ./support/ranking_time { check_ranking, read_all, run }
+import ./support/rankings { check_ranking, integers, ranked_by_reading }
 
 type Kind = fractions | roots | many_denominators | many_primes | huge_exponents
 
@@ -28,19 +28,6 @@ fn draw_giant(edit rng: Rng) -> Factored fails Problem {
   }
 }
 
-// None of these lists has different numbers that agree to 20 digits.
-fn ranked_by_reading(numbers: [Factored], ordering: Ordering) -> List<Size> fails Problem {
-  readings = read_all(numbers)
-  ahead = if ordering == :smallest_first { -1 } else { 1 }
-  var positions = run(0, numbers.size - 1)
-  positions.sort_with((a, b) => {
-    by_power = readings[a].power.compare(readings[b].power)
-    ahead == if by_power != 0 { by_power } else { readings[a].digits.compare(readings[b].digits) }
-  })
-
-  positions
-}
-
 type Arrangement = shuffled | rising | falling
 
 // Picks 1,000 numbers from the pool, and then adds a few giants.
@@ -61,12 +48,13 @@ fn draw_list(pool: [Factored], arrangement: Arrangement, edit rng: Rng) -> List<
   numbers
 }
 
+// None of these lists has different numbers that agree to 20 digits.
 fn main() {
   var rng = random.new(1)
   for kind in Kind.all {
     // The small pool makes most of a list's numbers equal.
     for pool_size in [3, 1_000] {
-      pool = run(1, pool_size).map(_ => kind.draw(edit rng))
+      pool = integers(1, pool_size).map(_ => kind.draw(edit rng))
       for arrangement in Arrangement.all {
         numbers = draw_list(pool, arrangement, edit rng)
         for ordering in Ordering.all {

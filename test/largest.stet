@@ -1,10 +1,7 @@
 // Runs the calls on the largest numbers that the default limits allow.
 
 import primepowers { binomial, default_max_bits, default_max_factors, factorial, from_int }
-
-fn check(what: Str, holds: Bool) {
-  if not holds { panic("wrong: {what}") }
-}
+import ./support/checks { check }
 
 fn main() {
   n = default_max_factors

@@ -1,20 +1,14 @@
-// Ranks the largest numbers, a long list, and 2,001 probabilities against the clock.
+// Holds the largest numbers, a long list and 2,001 probabilities to the rule for a ranking's time.
 
 import primepowers {
   Factored, Ordering, Problem, binomial, default_max_factors, factorial, from_int, from_ratio, rank,
 }
 import random
+import ./support/rankings { check_ranking, integers, ranked_by_reading }
 
-fn check(what: Str, holds: Bool) {
-  if not holds { panic("wrong: {what}") }
-}
-
-// Each of these rankings takes under half a second on an idle machine.
-fn check_speed(what: Str, chances: [Factored]) {
+fn check_both_ways(what: Str, chances: [Factored]) fails Problem {
   for ordering in Ordering.all {
-    start = Clock.monotonic()
-    check(what, rank(chances, ordering) != :undecided)
-    if Clock.monotonic() - start > 5s { panic("{what} took more than a few seconds") }
+    check_ranking(what, chances, ordering, ranked_by_reading(chances, ordering))
   }
 }
 
@@ -33,24 +27,23 @@ fn main() {
   var rng = random.new(1)
   for percent in [50, 37] {
     var chances = chances_of_wins(percent)
-    check_speed("rising and then falling", chances)
+    check_both_ways("rising and then falling", chances)
     rng.shuffle(edit chances)
-    check_speed("shuffled", chances)
+    check_both_ways("shuffled", chances)
     :settled(positions) = rank(chances) else panic("undecided")
-    check_speed("already ranked", positions.map(at => chances[at]))
-    check_speed("all equal", List.filled(chances.size, chances[0]))
+    check_both_ways("already ranked", positions.map(at => chances[at]))
+    check_both_ways("all equal", List.filled(chances.size, chances[0]))
   }
 
   // Each of 1 to 1,000 comes up about a hundred times.
   values = List.filled_by(100_000, _ => 1 + rng.below(1_000))
-  var expected = List.filled_by(values.size, at => at)
+  var expected = integers(0, values.size - 1)
   expected.sort_by_int(at => values[at])
-  :settled(ranked) = rank(values.map(value => from_int(value))) else panic("undecided")
-  check("a long list", ranked == expected)
+  check_ranking("a long list", values.map(value => from_int(value)), :smallest_first, expected)
 
   // n! is about 1.6 * 10^756,570,556, and its nth root about 36,787,947.8.
   n = default_max_factors
   huge = factorial(n)
   numbers = [huge, from_int(10).pow(756_570_556), huge.root(n), from_int(36_787_948), huge]
-  check("the largest numbers", rank(numbers, :largest_first) == :settled([0, 4, 1, 3, 2]))
+  check_ranking("the largest numbers", numbers, :largest_first, [0, 4, 1, 3, 2])
 }

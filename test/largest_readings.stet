@@ -1,10 +1,7 @@
 // Reads the largest numbers, and the longest decimals, that the default limits allow.
 
 import primepowers { default_max_digits, default_max_factors, factorial, from_int, from_ratio }
-
-fn check(what: Str, holds: Bool) {
-  if not holds { panic("wrong: {what}") }
-}
+import ./support/checks { check }
 
 fn main() {
   n = default_max_factors

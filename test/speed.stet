@@ -2,6 +2,7 @@
 // exponents. Each time is held to another that's measured here, so it suits any machine.
 
 import primepowers { Factored, Problem, Term, factorial, from_int }
+import ./support/checks { check_time, time_of }
 
 type Pattern = all_the_same | taking_turns | all_different
 
@@ -25,22 +26,6 @@ fn number_with(pattern: Pattern, primes: [Term], at: Int = 0) -> Factored fails 
   middle = primes.size / 2
   first_half = number_with(pattern, primes[..middle], at)
   first_half.mul(number_with(pattern, primes[middle..], at + middle))
-}
-
-// A run that's too short for the clock to measure well is rounded up.
-fn time_of(work: fn() fails Problem) -> Duration fails Problem {
-  start = Clock.monotonic()
-  work()
-  max(Clock.monotonic() - start, 50us)
-}
-
-// A busy machine can hold up any one run, so the work gets three tries.
-fn check_time(what: Str, allowed: Duration, work: fn() fails Problem) fails Problem {
-  for _ in 0..3 {
-    if time_of(work) <= allowed { return }
-  }
-
-  panic("{what} took more than {allowed}")
 }
 
 // Each call that takes a number of any size. Expansions are left to largest.stet, since most of
